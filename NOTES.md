@@ -1,0 +1,26 @@
+# Notes
+
+## Open questions about the spec
+- **Who is a person?** The spec doesn't say how people are identified. Here a person is a Linux
+  account, as reported by sudo, and the store belongs to a service account. Anyone whom sudo lets in
+  may edit, approve and release. Root and the service account are trusted, since they can write the
+  store's files directly.
+- **Who is a table's editor, when several people had a hand in it?** Here all of them are: everyone
+  whose edit changed the ward's table since it last matched the live one, and whoever wrote values
+  that an edit brings into it, unless those values are already live in some ward. So a pharmacy
+  needs two people who stay out of each change.
+- **Can a ward override just one number of an entry?** Here it can't. An override replaces the whole
+  entry, so that a shared change of unit can never be mixed with a ward's old numbers.
+- **May a warning limit equal a hard limit?** Here it may: "within" includes the ends.
+- **How is a ward closed?** The spec doesn't say who approves that, so a ward that has been released
+  can't be removed.
+
+## Rules that must always hold
+1. No changed table goes live unless two different people, neither of them its editor, approved its
+   exact values.
+2. Warning limits lie within hard limits.
+3. A ward's table is the shared entries, with the ward's own in place of those that it overrides.
+4. A reviewer is shown every difference from the live table, and approves only what was shown.
+5. An edit voids the approvals of every ward whose table it changes, and of no other ward.
+6. A release publishes every approved table, and every other ward keeps the table that it had.
+7. After any kill, the live release has a complete and matching approval record.
