@@ -1,0 +1,94 @@
+// A proposed change to one ward's table, and the two-person rule for approving it.
+import ./limits { Name }
+import ./sheets { Digest, Sheet }
+
+// People are told apart by their user ID alone, so renaming an account doesn't make a new person.
+pub data Person { uid: Int, name: Text }
+
+pub Person is Shown {
+  fn text(self) -> Text { @name }
+}
+
+pub data Proposal {
+  ward: Name,
+  edit_number: Int,   // of the latest edit that changed the ward's table
+  replaces: Digest?,  // the live table, or none for a new ward
+  contents: Digest,   // the proposed table
+  editors: List<Person>,
+}
+
+// What a reviewer quotes to approve this proposal. It has the edit's number in it, so a table that
+// is changed and then changed back has to be reviewed again.
+pub fn Proposal.code(self) -> Digest {
+  sheets.digest_of("{@ward} {@edit_number} {@replaces else "new"} {@contents}")
+}
+
+pub data Approval { person: Person, at: Moment, contents: Digest }
+
+// The proposal can't be altered, so an edit can only start a new Change, which has no approvals.
+pub type Change { pub readonly proposal: Proposal, pub readonly approvals: List<Approval> }
+  claim every approval in @approvals { approval.contents == @proposal.contents }
+  claim every approval in @approvals {
+    every editor in @proposal.editors { approval.person.uid != editor.uid }
+  }
+  claim every i in 0..@approvals.size {
+    every j in 0..i { @approvals[i].person.uid != @approvals[j].person.uid }
+  }
+
+pub fn Change.new(take proposal: Proposal) -> Change { Change { proposal, approvals: [] } }
+
+pub table NotApproved | message: Str {
+  wrong_code          | "that isn't the code of the current change, so review it again"
+  is_editor           | "you're an editor of this change, so others have to approve it"
+  repeated            | "you've already approved this change"
+}
+
+pub fn Change.approve(edit self, person: Person, code: Str, now: Moment) {
+  // An approval is taken just when it's of this proposal, and by someone new who isn't an editor.
+  claim succeeds
+    == (code == (old @proposal).code()
+      and every editor in old @proposal.editors { editor.uid != person.uid }
+      and every approval in old @approvals { approval.person.uid != person.uid })
+  claim @proposal == old @proposal
+  claim if fails { @approvals == old @approvals }
+  claim if succeeds {
+    @approvals == old @approvals + [Approval { person, at: now, contents: @proposal.contents }]
+  }
+
+  if code != @proposal.code() { fail NotApproved.wrong_code }
+  if @proposal.editors.any(editor => editor.uid == person.uid) { fail NotApproved.is_editor }
+  if @approvals.any(approval => approval.person.uid == person.uid) { fail NotApproved.repeated }
+  @approvals.push(Approval { person, at: now, contents: @proposal.contents })
+}
+
+pub const approvals_needed = 2
+
+// A table that may go live, with the evidence for that. A release holds nothing else.
+pub type Approved { pub readonly sheet: Sheet, pub readonly change: Change }
+  claim @change.approvals.size >= 2 and @change.proposal.contents == @sheet.digest
+
+// Two different people, neither of them an editor, approved this very table.
+claim every approved: Approved {
+  any first in approved.change.approvals {
+    any second in approved.change.approvals {
+      first.person.uid != second.person.uid
+        and first.contents == approved.sheet.digest
+        and second.contents == approved.sheet.digest
+        and every editor in approved.change.proposal.editors {
+          editor.uid != first.person.uid and editor.uid != second.person.uid
+        }
+    }
+  }
+}
+
+pub fn Approved.of(take sheet: Sheet, take change: Change) -> Approved? {
+  claim (result is not none)
+    == (old change.approvals.size >= 2 and old change.proposal.contents == old sheet.digest)
+  claim if result is some(approved) {
+    identical(approved.sheet, old sheet) and approved.change == old change
+  }
+
+  if change.approvals.size < approvals_needed { return none }
+  if change.proposal.contents != sheet.digest { return none }
+  Approved { sheet, change }
+}

@@ -1,0 +1,23 @@
+// People and tables that the tests share.
+import ./changes { Person }
+import ./limits { Limits }
+import ./sheets { Sheet, Table }
+
+pub const ann = Person { uid: 1001, name: "ann" }
+pub const bob = Person { uid: 1002, name: "bob" }
+pub const cy = Person { uid: 1003, name: "cy" }
+pub const dee = Person { uid: 1004, name: "dee" }
+
+pub const noon = Moment.from_seconds(1_800_014_400)
+
+pub fn up_to(hard_max: Int) -> Limits {
+  limits.parse_row(["any", "mg/h", "0", "0", "0", "{hard_max}"]).limits
+}
+
+pub fn table_of(drug: Str, hard_max: Int) -> Table {
+  var rows: Table = Map()
+  rows[drug] = up_to(hard_max)
+  rows
+}
+
+pub fn sheet_of(drug: Str, hard_max: Int) -> Sheet { Sheet(table_of(drug, hard_max)) }
