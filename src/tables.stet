@@ -1,0 +1,51 @@
+// Works out a ward's effective table, and how one table differs from another.
+import ./changes { Person }
+import ./limits { Limits, Name }
+import ./sheets { Table }
+
+pub data Entry { limits: Limits, author: Person }
+
+// The shared entries, or one ward's overrides, by drug.
+pub type Layer = Map<Name, Entry>
+
+// The limits that apply to a drug in a ward.
+pub spec fn limits_for(common: Layer, overrides: Layer, drug: Name) -> Limits? {
+  if overrides.get(drug) is some(own) { return own.limits }
+  if common.get(drug) is some(entry) { entry.limits } else { none }
+}
+
+pub fn effective(common: Layer, overrides: Layer) -> Table {
+  claim every drug: Name { result.get(drug) == limits_for(common, overrides, drug) }
+
+  var rows: Table = Map()
+  for drug, entry in common { rows[drug] = entry.limits }
+  for drug, entry in overrides { rows[drug] = entry.limits }
+  rows
+}
+
+// A drug that was added has no `was`, and one that was removed has no `now`.
+pub data Difference { drug: Name, was: Limits?, now: Limits? }
+
+// Returns the differences in order of the drugs' names.
+pub fn differences(was: Table, now: Table) -> List<Difference> {
+  // No difference is left out.
+  claim every drug: Name {
+    if was.get(drug) != now.get(drug) {
+      any found in result { found.drug == drug }
+    }
+  }
+
+  // Each is a real difference, with the exact values.
+  claim every found in result {
+    found.was == was.get(found.drug) and found.now == now.get(found.drug) and found.was != found.now
+  }
+
+  var drugs = was.keys() + now.keys().filter(drug => not was.has(drug))
+  drugs.retain(drug => was.get(drug) != now.get(drug))
+  drugs.sort()
+  prove every drug: Name {
+    if was.get(drug) != now.get(drug) { drugs.has(drug) }
+  }
+
+  drugs.map(drug => Difference { drug, was: was.get(drug), now: now.get(drug) })
+}
