@@ -14,6 +14,13 @@ pub type BadEdit = no_such_ward(Name) | ward_exists(Name) | ward_is_live(Name) |
 
 // Returns a ward's effective table, or none if there's no such ward.
 pub fn Layers.table_of(self, ward: Name) -> Table? {
+  claim (result is not none) == @wards.has(ward)
+  claim if result is some(rows) and @wards.get(ward) is some(overrides) {
+    every drug: Name {
+      rows.get(drug) == tables.limits_for(@common, overrides, drug)
+    }
+  }
+
   tables.effective(@common, try @wards.get(ward))
 }
 

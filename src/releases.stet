@@ -1,0 +1,28 @@
+// A release: the table that each ward uses, with its evidence.
+import ./changes { Approved }
+import ./limits { Limits, Name }
+import ./sheets { Digest }
+
+pub type Release { pub readonly number: Size, pub readonly wards: Map<Name, Approved> }
+  // A table is only ever published for the ward that it was approved for.
+  claim every ward, approved in @wards { approved.change.proposal.ward == ward }
+
+pub fn Release.new(number: Size) -> Release { Release { number, wards: Map() } }
+
+// What's live before the first release.
+pub fn Release.none_yet() -> Release { Release(0) }
+
+// Returns the start of the next release, in which every ward has the table that it has now.
+pub fn Release.successor(self) -> Release { Release { number: @number + 1, wards: @wards } }
+
+pub fn Release.put(edit self, take approved: Approved) {
+  ward = copy approved.change.proposal.ward
+  @wards[ward] = approved
+}
+
+pub fn Release.digest_of(self, ward: Name) -> Digest? { @wards.get(ward)?.sheet.digest }
+
+// Returns whether any ward uses exactly these limits for this drug.
+pub fn Release.has_entry(self, drug: Name, limits: Limits) -> Bool {
+  @wards.any((_, approved) => approved.sheet.rows.get(drug) == limits)
+}
