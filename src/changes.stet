@@ -63,6 +63,8 @@ pub fn Change.approve(edit self, person: Person, code: Str, now: Moment) {
 
 pub const approvals_needed = 2
 
+pub fn Change.has_enough_approvals(self) -> Bool { @approvals.size >= approvals_needed }
+
 // A table that may go live, with the evidence for that. A release holds nothing else.
 pub type Approved { pub readonly sheet: Sheet, pub readonly change: Change }
   claim @change.approvals.size >= 2 and @change.proposal.contents == @sheet.digest
@@ -88,7 +90,7 @@ pub fn Approved.of(take sheet: Sheet, take change: Change) -> Approved? {
     identical(approved.sheet, old sheet) and approved.change == old change
   }
 
-  if change.approvals.size < approvals_needed { return none }
+  if not change.has_enough_approvals() { return none }
   if change.proposal.contents != sheet.digest { return none }
   Approved { sheet, change }
 }

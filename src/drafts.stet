@@ -125,3 +125,78 @@ pub fn Draft.approve(edit self, ward: Name, person: Person, code: Str, now: Mome
   edit change = @pending.get(ward) else fail NothingPending { ward }
   change.approve(person, code, now)
 }
+
+// Returns the release that follows `live`, or none if no change has enough approvals.
+pub fn Draft.next_release(self, live: Release) -> Release? {
+  claim (result is none) == every ward: Name { not is_ready(@pending.get(ward)) }
+  claim if result is some(next) { next.number == live.number + 1 }
+
+  // Each approved ward gets the table in the draft, and every other ward stays as it was.
+  claim if result is some(next) {
+    every ward: Name {
+      if is_ready(@pending.get(ward)) {
+        @is_published_as(ward, next.wards.get(ward))
+      } else {
+        identical(next.wards.get(ward), live.wards.get(ward))
+      }
+    }
+  }
+
+  if not @pending.any((_, change) => change.has_enough_approvals()) { return none }
+  var next = live.successor()
+  for ward, change in @pending {
+    invariant next.number == live.number + 1
+    invariant every name: Name {
+      if is_ready(@pending.get(name)) and not _rest.has(name) {
+        @is_published_as(name, next.wards.get(name))
+      } else {
+        identical(next.wards.get(name), live.wards.get(name))
+      }
+    }
+
+    if change.has_enough_approvals() { next.put(@approved(ward, change)) }
+  }
+
+  next
+}
+
+spec fn is_ready(change: Change?) -> Bool { change is some(found) and found.approvals.size >= 2 }
+
+// Whether this is the ward's effective table, with its pending change as the evidence.
+spec fn Draft.is_published_as(self, ward: Name, published: Approved?) -> Bool {
+  published is some(approved)
+    and @pending.get(ward) == approved.change
+    and @layers.wards.get(ward) is some(overrides)
+    and every drug: Name {
+      approved.sheet.rows.get(drug) == tables.limits_for(@layers.common, overrides, drug)
+    }
+}
+
+fn Draft.approved(self, ward: Name, change: Change) -> Approved {
+  rows = @layers.table_of(ward) else panic("a pending change has a ward")
+  Approved.of(Sheet(rows), change) else panic("a pending change is of its ward's table")
+}
+
+// A ward's table is neither the live one nor the one in its pending change. No edit leaves it so.
+pub data Mismatch { ward: Name }
+
+// Checks a saved draft against the live release, and drops the changes that have been released.
+// A release leaves that to the next command, so that it doesn't have to save the draft as well.
+pub fn Draft.reconcile(edit self, live: Release) {
+  @pending.retain((ward, change) => live.digest_of(ward) != change.proposal.contents)
+  for ward in @pending.keys() + live.wards.keys() {
+    if not @layers.wards.has(ward) { fail Mismatch { ward } }
+  }
+
+  for ward, overrides in @layers.wards {
+    rows = tables.effective(@layers.common, overrides)
+    matches = if @pending.get(ward) is some(change) {
+      change.proposal.replaces == live.digest_of(ward)
+        and change.proposal.contents == Sheet(rows).digest
+    } else {
+      live.wards.get(ward) is some(approved) and approved.sheet.rows == rows
+    }
+
+    if not matches { fail Mismatch { ward } }
+  }
+}

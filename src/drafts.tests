@@ -56,3 +56,43 @@ test "a removed ward takes its approvals with it" {
   draft.apply(:add_ward("icu"), ann, Release.none_yet())
   expect draft.pending["icu"].approvals.is_empty()
 }
+
+fn Draft.release(edit self, live: Release) -> Release {
+  next = @next_release(live) else panic("a change is approved")
+  @reconcile(next)
+  next
+}
+
+test "an unapproved ward keeps its table and its approval" {
+  var draft = approved_draft()
+  first = draft.release(Release.none_yet())
+  draft.apply(:put(:common, table_of("ambrel", 9)), ann, first)
+  draft.approve_as("icu", [bob])
+  expect draft.next_release(first) is none
+
+  draft.approve_as("nicu", [bob, cy])
+  second = draft.release(first)
+  expect second.wards["icu"].change == first.wards["icu"].change
+  expect second.wards["icu"].sheet.rows == table_of("zorvex", 5)
+  expect second.wards["nicu"].sheet.rows.size == 2
+  expect draft.pending.keys() == ["icu"] and draft.pending["icu"].approvals.size == 1
+}
+
+test "the author of released values may approve them for a new ward" {
+  var draft = approved_draft()
+  live = draft.release(Release.none_yet())
+  draft.apply(:add_ward("er"), bob, live)
+  expect draft.pending["er"].proposal.editors == [bob]
+  expect draft.apply(:remove_ward("icu"), bob, live) fails BadEdit.ward_is_live("icu")
+}
+
+test "a draft that no edit could have left is refused" {
+  var draft = approved_draft()
+  live = draft.release(Release.none_yet())
+  var tampered = each(approved_draft(), copy draft)
+  tampered.layers.apply(:put(:common, table_of("zorvex", 500)), ann)
+  expect tampered.reconcile(each(Release.none_yet(), copy live)) fails Mismatch { ward: "icu" }
+
+  var empty = Draft()
+  expect empty.reconcile(live) fails Mismatch { ward: "icu" }
+}

@@ -7,7 +7,7 @@ pub type Name = Text
 
 pub type Unit = Text where is_unit(it), "must be letters, digits and slashes, as in mcg/kg/min"
 
-type Amount = Decimal(6)
+pub type Amount = Decimal(6)
 pub type Dose = Amount where it >= 0
 
 const name_bytes = ascii_set_where(c => c is 'a'..='z' | '0'..='9' | '-')
