@@ -1,13 +1,10 @@
 // A proposed change to one ward's table, and the two-person rule for approving it.
+import json { Json }
 import ./limits { Name }
 import ./sheets { Digest, Sheet }
 
 // People are told apart by their user ID alone, so renaming an account doesn't make a new person.
 pub data Person { uid: Int, name: Text }
-
-pub Person is Shown {
-  fn text(self) -> Text { @name }
-}
 
 pub data Proposal {
   ward: Name,
@@ -28,12 +25,17 @@ pub data Approval { person: Person, at: Moment, contents: Digest }
 // The proposal can't be altered, so an edit can only start a new Change, which has no approvals.
 pub type Change { pub readonly proposal: Proposal, pub readonly approvals: List<Approval> }
   claim every approval in @approvals { approval.contents == @proposal.contents }
+  // allow(slow-guard): each list has a member of staff at most once
   claim every approval in @approvals {
     every editor in @proposal.editors { approval.person.uid != editor.uid }
   }
+  // allow(slow-guard): each list has a member of staff at most once
   claim every i in 0..@approvals.size {
     every j in 0..i { @approvals[i].person.uid != @approvals[j].person.uid }
   }
+
+// Reading one tests the claims above.
+pub Change is Json
 
 pub fn Change.new(take proposal: Proposal) -> Change { Change { proposal, approvals: [] } }
 

@@ -1,4 +1,5 @@
 // The tables as they're being edited, with a change for each ward whose table isn't the live one.
+import json { Json }
 import ./changes { Approved, Change, Person, Proposal }
 import ./layers { BadEdit, Edit, Layers }
 import ./limits { Name }
@@ -12,6 +13,8 @@ pub type Draft {
   pub readonly pending: Map<Name, Change>,
 }
   claim every ward, change in @pending { change.proposal.ward == ward }
+
+pub Draft is Json { is_saved = true }
 
 pub fn Draft.new() -> Draft { Draft { edit_count: 0, layers: Layers {}, pending: Map() } }
 

@@ -1,4 +1,5 @@
 // One drug's pump limits, and how they're read from what a person types.
+import json { Json }
 
 // Names have only one spelling, so that an override can't miss its shared entry by a capital or a
 // look-alike letter. They're also safe in a file's name, in a CSV cell and on a terminal.
@@ -31,6 +32,9 @@ pub type Limits {
 }
   // Warning limits lie within hard limits.
   claim @hard_min <= @warn_min <= @warn_max <= @hard_max
+
+// Reading one tests the claim above.
+pub Limits is Json
 
 // A dose that passes without a warning is never one that the hard limits forbid.
 claim every limits: Limits, dose: Dose {

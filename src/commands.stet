@@ -1,0 +1,54 @@
+// What each command does. Each returns its output, so that the store's lock is free again before
+// anything is printed, and a pager can't hold up other people.
+import io
+import ./caller
+import ./layers { BadEdit, Edit, Scope }
+import ./limits { Name }
+import ./problems
+import ./releases { Release }
+import ./reports
+import ./sheets { Table }
+import ./store
+import ./tables
+
+pub fn apply(path: Path, action: Edit) -> Text {
+  editor = caller.identify()
+  opened = store.open_to_edit(path)
+  live = Release.none_yet()
+  was = opened.load_draft(live)
+  var draft = copy was
+  draft.apply(action, editor, live) catch e { fail problems.refused(explain(e)) }
+  opened.save_draft(draft)
+  reports.effects(was, draft)
+}
+
+fn explain(bad: BadEdit) -> Text {
+  match bad {
+    :no_such_ward(ward) => "there's no ward called {ward}"
+    :ward_exists(ward) => "there's already a ward called {ward}"
+    :ward_is_live(ward) => "{ward} has a live table, so it can't be removed"
+    :no_such_entry(drug) => "there's no entry for {drug} there"
+  }
+}
+
+pub fn set(path: Path, scope: Scope, cells: [Text]) -> Text {
+  row = limits.parse_row(cells) catch e { fail problems.bad_input(e.message) }
+  apply(path, :put(scope, Map.of_pairs([(row.drug, row.limits)])))
+}
+
+// The file comes by standard input, so that it's opened with the caller's rights, and not with
+// those of the store's owner.
+pub fn import_csv(path: Path, scope: Scope) -> Text {
+  text = io.read_stdin().into_text() else fail problems.bad_input("the input isn't UTF-8")
+  rows = sheets.from_csv(text) catch e { fail problems.bad_input("{e}") }
+  apply(path, :put(scope, rows))
+}
+
+pub fn show(path: Path, scope: Scope, only_overrides: Bool) -> Text {
+  opened = store.open_to_read(path)
+  draft = opened.load_draft(Release.none_yet())
+  :ward(ward) = scope else return sheets.to_csv(tables.effective(draft.layers.common, Map()))
+  overrides = draft.layers.wards.get(ward) else fail problems.refused(explain(:no_such_ward(ward)))
+  if only_overrides { return sheets.to_csv(tables.effective(Map(), overrides)) }
+  sheets.to_csv(tables.effective(draft.layers.common, overrides))
+}
