@@ -10,6 +10,8 @@ import ./reports
 import ./sheets { Table }
 import ./store
 import ./tables
+import ./drafts
+import ./changes
 
 pub fn apply(path: Path, action: Edit) -> Text {
   editor = caller.identify()
@@ -51,4 +53,34 @@ pub fn show(path: Path, scope: Scope, only_overrides: Bool) -> Text {
   overrides = draft.layers.wards.get(ward) else fail problems.refused(explain(:no_such_ward(ward)))
   if only_overrides { return sheets.to_csv(tables.effective(Map(), overrides)) }
   sheets.to_csv(tables.effective(draft.layers.common, overrides))
+}
+
+pub fn status(path: Path) -> Text {
+  opened = store.open_to_read(path)
+  live = Release.none_yet()
+  reports.status(opened.load_draft(live), live)
+}
+
+pub fn review(path: Path, ward: Name) -> Text {
+  opened = store.open_to_read(path)
+  live = Release.none_yet()
+  draft = opened.load_draft(live)
+  proposed = draft.layers.table_of(ward) else fail problems.refused(explain(:no_such_ward(ward)))
+  change = draft.pending.get(ward) else return "{ward}: same as live\n"
+  reports.review(change, live.wards.get(ward)?.sheet.rows else Map(), proposed)
+}
+
+pub fn approve(path: Path, ward: Name, code: Str) -> Text {
+  person = caller.identify()
+  opened = store.open_to_edit(path)
+  var draft = opened.load_draft(Release.none_yet())
+  draft.approve(ward, person, code, Clock.now()) catch e {
+    fail problems.refused(match e {
+      drafts.NothingPending(_) => "{ward} has no change to approve"
+      changes.NotApproved(reason) => reason.message
+    })
+  }
+
+  opened.save_draft(draft)
+  "{ward}: {reports.progress(draft.pending[ward])}\n"
 }

@@ -22,9 +22,12 @@ type Command =
     warn_max: Text,
     hard_max: Text,
   )
-  | import_csv(place: Name)         // write each entry of the CSV on standard input
-  | unset(place: Name, drug: Name)  // remove one entry
-  | show(place: Name, Show)         // print the draft's effective table as CSV
+  | import_csv(place: Name)          // write each entry of the CSV on standard input
+  | unset(place: Name, drug: Name)   // remove one entry
+  | show(place: Name, Show)          // print the draft's effective table as CSV
+  | status                           // say which wards have changes, and who has approved them
+  | review(ward: Name)               // show how a ward's table differs from the live one
+  | approve(ward: Name, code: Text)  // approve the change whose review ended with this code
 
 Command is cli.Cli { import_csv as "import" }
 
@@ -51,6 +54,9 @@ fn run(command: Command) -> Text {
     :import_csv(place) => commands.import_csv(path, scope_of(place))
     :unset(place, drug) => commands.apply(path, :unset(scope_of(place), drug))
     :show(place, options) => commands.show(path, scope_of(place), options.overrides)
+    :status => commands.status(path)
+    :review(ward) => commands.review(path, ward)
+    :approve(ward, code) => commands.approve(path, ward, code)
   }
 }
 

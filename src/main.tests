@@ -8,6 +8,7 @@ import server/scenarios {
 // What sudo tells the program.
 const ann = "SUDO_UID=1001 SUDO_USER=ann"
 const bob = "SUDO_UID=1002 SUDO_USER=bob"
+const cy = "SUDO_UID=1003 SUDO_USER=cy"
 
 const header = "drug,unit,hard_min,warn_min,warn_max,hard_max\n"
 
@@ -113,4 +114,54 @@ test "whatever fails, an edit is saved whole or not at all" with scenarios {
   with_draft(() => check_all_or_nothing("{bob} set shared ambrel mL/h 1 2 3 4", reads: [
     "show icu", "show nicu",
   ]))
+}
+
+// The command that a review ends with.
+fn approval_of(ward: Str) -> Text {
+  (_, command) = ok("review {ward}").cut_text("To approve: ")
+  Text((command else panic("a change is pending")).trim())
+}
+
+fn approve_by_two(ward: Str) {
+  for person in [bob, cy] { _ = ok("{person} {approval_of(ward)}") }
+}
+
+test "two people other than the editor approve what they were shown" with scenarios {
+  with_draft(() => {
+    approval = approval_of("icu")
+    expect run_command("{ann} {approval}")
+      == problem(1, "you're an editor of this change, so others have to approve it")
+    expect ok("{bob} {approval}") == "icu: needs 1 more approval (edited by ann; approved by bob)\n"
+    expect run_command("{bob} {approval}") == problem(1, "you've already approved this change")
+    expect run_command("{cy} approve er x") == problem(1, "er has no change to approve")
+
+    _ = ok("{ann} set icu ambrel mL/h 0 5 50 1000")
+    expect run_command("{cy} {approval}")
+      == problem(1, "that isn't the code of the current change, so review it again")
+  })
+}
+
+test "editing a shared entry voids approvals wherever it has an effect" with scenarios {
+  with_draft(() => {
+    for ward in ["icu", "nicu"] { approve_by_two(ward) }
+    expect ok("{ann} set shared zorvex mg/h 1 2 9 10")
+      == "Saved.\nicu: changed, which voids approval by bob, cy\nNot affected: nicu\n"
+    expect ok("status") == """
+      Nothing is live yet.
+      icu: needs 2 more approvals (edited by ann)
+      nicu: ready to release (edited by ann; approved by bob, cy)
+
+      """
+  })
+}
+
+test "an approval is neither lost to another nor carried over an edit" with scenarios {
+  with_draft(() => {
+    other = each("{cy} {approval_of("icu")}", "{ann} set shared zorvex mg/h 1 2 3 4")
+    check_concurrent("{bob} {approval_of("icu")}", other, reads: ["status", "review icu"])
+  })
+}
+
+test "whatever fails, an approval is saved whole or not at all" with scenarios {
+  with_draft(() => check_all_or_nothing("{bob} {approval_of("icu")}", reads: ["status"]))
 }

@@ -1,6 +1,10 @@
 // The text that the commands print.
-import ./changes { Person }
+import ./changes { Change, Person }
 import ./drafts { Draft }
+import ./limits
+import ./releases { Release }
+import ./sheets { Table }
+import ./tables { Difference }
 
 fn names(people: [Person]) -> Text { people.map(person => person.name).join(", ") }
 
@@ -17,9 +21,7 @@ pub fn effects(was: Draft, now: Draft) -> Text {
 
     text.add(if after is none { "{ward}: back to its live table" } else { "{ward}: changed" })
     if before is some(change) and not change.approvals.is_empty() {
-      text.add(
-        ", which voids approval by {names(change.approvals.map(approval => approval.person))}"
-      )
+      text.add(", which voids approval by {approvers(change)}")
     }
 
     text.add("\n")
@@ -27,4 +29,66 @@ pub fn effects(was: Draft, now: Draft) -> Text {
 
   if not unaffected.is_empty() { text.add("Not affected: {unaffected.join(", ")}\n") }
   "Saved.\n{text}"
+}
+
+pub fn status(draft: Draft, live: Release) -> Text {
+  var text = if live.number == 0 {
+    "Nothing is live yet.\n"
+  } else {
+    "Release {live.number} is live.\n"
+  }
+
+  for ward in draft.layers.wards.keys().sorted() {
+    state = if draft.pending.get(ward) is some(change) { progress(change) } else { "same as live" }
+    text.add("{ward}: {state}\n")
+  }
+
+  text
+}
+
+pub fn progress(change: Change) -> Text {
+  if change.has_enough_approvals() { return "ready to release ({people(change)})" }
+  missing = changes.approvals_needed - change.approvals.size
+  "needs {missing.with_noun("more approval", "more approvals")} ({people(change)})"
+}
+
+fn people(change: Change) -> Text {
+  edited = "edited by {names(change.proposal.editors)}"
+  if change.approvals.is_empty() { edited } else { "{edited}; approved by {approvers(change)}" }
+}
+
+fn approvers(change: Change) -> Text { names(change.approvals.map(approval => approval.person)) }
+
+// Shows a reviewer how the proposed table differs from the live one, and how to approve just that.
+pub fn review(change: Change, live: Table, proposed: Table) -> Text {
+  ward = change.proposal.ward
+  found = tables.differences(live, proposed)
+  var text = "{ward}: {progress(change)}\n\n"
+  if change.proposal.replaces is none { text.add("This is the ward's first table.\n") }
+  for difference in found { text.add(describe(difference)) }
+
+  unchanged = proposed.size - found.count(difference => difference.now is not none)
+  text.add("\n{unchanged.with_noun("other entry is", "other entries are")} unchanged.\n")
+  "{text}To approve: approve {ward} {change.proposal.code()}\n"
+}
+
+// A changed entry shows all of its fields, since a number means nothing without its unit.
+fn describe(difference: Difference) -> Text {
+  (verb, fields) = match (difference.was, difference.now) {
+    (some(was), some(now)) => ("changed", compare(was.cells(), now.cells()))
+    (none, some(now)) => ("added", now.cells())
+    (some(was), none) => ("removed", was.cells())
+    (none, none) => panic("a difference has at least one side")
+  }
+
+  var text = "{verb} {difference.drug}\n"
+  for index, field in fields {
+    text.add("  {limits.field_names[index].pad_end(10)}{field}\n")
+  }
+
+  text
+}
+
+fn compare(was: [Text], now: [Text]) -> List<Text> {
+  List.filled_by(was.size, i => if was[i] == now[i] { was[i] } else { "{was[i]} -> {now[i]}" })
 }
