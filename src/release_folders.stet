@@ -1,0 +1,65 @@
+// A release on disk: a folder with WARD.csv for each ward, and evidence.json for all of them.
+import io
+import json { Json }
+import ./changes { Approved, Change, Person }
+import ./problems
+import ./releases { Release }
+import ./sheets { Sheet }
+
+const evidence_file = "evidence.json"
+
+data Evidence { release: Size, released_by: Person, released_at: Moment, wards: List<Change> }
+Evidence is Json { is_saved = true }
+
+// Fills an empty folder. Nothing is durable until the caller syncs it.
+pub fn write(folder: io.Folder, release: Release, person: Person, now: Moment) {
+  var wards = List<Change>()
+  for ward in release.wards.keys().sorted() {
+    write_file(folder, "{ward}.csv", release.wards[ward].sheet.text)
+    wards.push(release.wards[ward].change)
+  }
+
+  evidence = Evidence { release: release.number, released_by: person, released_at: now, wards }
+  write_file(folder, evidence_file, "{json.pretty(json.encode(evidence))}\n")
+}
+
+fn write_file(folder: io.Folder, name: Str, text: Str) {
+  folder.create_new(name, replacing: none, mode: 0o444).add(text)
+}
+
+// Fails unless the folder has just the tables that its evidence lists, byte for byte as they were
+// approved.
+pub fn load(folder: io.Folder, number: Size) -> Release {
+  evidence = json.decode_saved<Evidence>(folder.read(evidence_file)) catch json.Error(e) {
+    fail damage(number, "{evidence_file}: {e}")
+  }
+
+  if evidence.release != number { fail damage(number, "it has another release's evidence") }
+  var release = Release(number)
+  for change in evidence.wards {
+    name = "{change.proposal.ward}.csv"
+    if release.wards.has(change.proposal.ward) { fail damage(number, "{name} has two records") }
+    sheet = exact_sheet(folder.read(name)) else fail damage(number, "{name} was altered")
+    approved = Approved.of(sheet, change)
+      else fail damage(number, "{name} doesn't have two approvals of its contents")
+    release.put(approved)
+  }
+
+  for name in folder.list_names() {
+    is_listed = name.strip_suffix(".csv") is some(ward) and release.wards.has(ward)
+    if not is_listed and name != evidence_file { fail damage(number, "{name} has no evidence") }
+  }
+
+  release
+}
+
+// Returns none unless these are the very bytes that some table is published as.
+fn exact_sheet(bytes: [u8]) -> Sheet? {
+  text = try bytes.utf8()
+  sheet = Sheet(sheets.from_csv(text) catch _ { return none })
+  if sheet.text == text { sheet } else { none }
+}
+
+fn damage(number: Size, detail: Str) -> problems.Problem {
+  problems.damaged("release {number}: {detail}")
+}
