@@ -5,9 +5,8 @@ import ./caller
 import ./layers { BadEdit, Edit, Scope }
 import ./limits { Name }
 import ./problems
-import ./releases { Release }
 import ./reports
-import ./sheets { Table }
+import ./sheets
 import ./store
 import ./tables
 import ./drafts
@@ -16,7 +15,7 @@ import ./changes
 pub fn apply(path: Path, action: Edit) -> Text {
   editor = caller.identify()
   opened = store.open_to_edit(path)
-  live = Release.none_yet()
+  live = opened.load_live()
   was = opened.load_draft(live)
   var draft = copy was
   draft.apply(action, editor, live) catch e { fail problems.refused(explain(e)) }
@@ -48,7 +47,7 @@ pub fn import_csv(path: Path, scope: Scope) -> Text {
 
 pub fn show(path: Path, scope: Scope, only_overrides: Bool) -> Text {
   opened = store.open_to_read(path)
-  draft = opened.load_draft(Release.none_yet())
+  draft = opened.load_draft(opened.load_live())
   :ward(ward) = scope else return sheets.to_csv(tables.effective(draft.layers.common, Map()))
   overrides = draft.layers.wards.get(ward) else fail problems.refused(explain(:no_such_ward(ward)))
   if only_overrides { return sheets.to_csv(tables.effective(Map(), overrides)) }
@@ -57,13 +56,13 @@ pub fn show(path: Path, scope: Scope, only_overrides: Bool) -> Text {
 
 pub fn status(path: Path) -> Text {
   opened = store.open_to_read(path)
-  live = Release.none_yet()
+  live = opened.load_live()
   reports.status(opened.load_draft(live), live)
 }
 
 pub fn review(path: Path, ward: Name) -> Text {
   opened = store.open_to_read(path)
-  live = Release.none_yet()
+  live = opened.load_live()
   draft = opened.load_draft(live)
   proposed = draft.layers.table_of(ward) else fail problems.refused(explain(:no_such_ward(ward)))
   change = draft.pending.get(ward) else return "{ward}: same as live\n"
@@ -73,7 +72,7 @@ pub fn review(path: Path, ward: Name) -> Text {
 pub fn approve(path: Path, ward: Name, code: Str) -> Text {
   person = caller.identify()
   opened = store.open_to_edit(path)
-  var draft = opened.load_draft(Release.none_yet())
+  var draft = opened.load_draft(opened.load_live())
   draft.approve(ward, person, code, Clock.now()) catch e {
     fail problems.refused(match e {
       drafts.NothingPending(_) => "{ward} has no change to approve"
@@ -84,3 +83,16 @@ pub fn approve(path: Path, ward: Name, code: Str) -> Text {
   opened.save_draft(draft)
   "{ward}: {reports.progress(draft.pending[ward])}\n"
 }
+
+pub fn release(path: Path) -> Text {
+  person = caller.identify()
+  opened = store.open_to_edit(path)
+  live = opened.load_live()
+  draft = opened.load_draft(live)
+  next = draft.next_release(live)
+  if next is some(ready) { opened.publish(ready, person, Clock.now()) }
+  reports.released(draft, next)
+}
+
+// Loading a release checks it. The draft isn't read, so damage there can't hide a sound release.
+pub fn verify(path: Path) -> Text { reports.evidence(store.open_to_read(path).load_live()) }

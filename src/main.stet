@@ -28,6 +28,8 @@ type Command =
   | status                           // say which wards have changes, and who has approved them
   | review(ward: Name)               // show how a ward's table differs from the live one
   | approve(ward: Name, code: Text)  // approve the change whose review ended with this code
+  | release                          // publish every table that has two approvals
+  | verify                           // check the live tables against their approval record
 
 Command is cli.Cli { import_csv as "import" }
 
@@ -57,6 +59,8 @@ fn run(command: Command) -> Text {
     :status => commands.status(path)
     :review(ward) => commands.review(path, ward)
     :approve(ward, code) => commands.approve(path, ward, code)
+    :release => commands.release(path)
+    :verify => commands.verify(path)
   }
 }
 

@@ -1,5 +1,6 @@
 // These tests run the real main on a simulated machine.
 import file_details
+import io
 import server/scenarios {
   CommandResult, check_all_or_nothing, check_concurrent, main_host, read_file, run_command,
   write_file,
@@ -164,4 +165,67 @@ test "an approval is neither lost to another nor carried over an edit" with scen
 
 test "whatever fails, an approval is saved whole or not at all" with scenarios {
   with_draft(() => check_all_or_nothing("{bob} {approval_of("icu")}", reads: ["status"]))
+}
+
+// Release 1 has both wards. Since then, a shared edit has changed both, and only icu is approved.
+fn with_second_release_ready(scene: fn()) {
+  with_draft(() => {
+    for ward in ["icu", "nicu"] { approve_by_two(ward) }
+    _ = ok("{ann} release")
+    _ = ok("{ann} set shared ambrel mL/h 0 5 60 100")
+    approve_by_two("icu")
+    _ = ok("{bob} {approval_of("nicu")}")
+    scene()
+  })
+}
+
+// Reads a table as the pumps' server would.
+fn live_table(ward: Str) -> Text? {
+  main_host().run_function(() => {
+    io.read_text("store/live/{ward}.csv") catch io.Error { reason: :missing, .. } { return none }
+  })
+}
+
+test "a release publishes approved tables, and other wards keep theirs" with scenarios {
+  with_second_release_ready(() => {
+    expect ok("{cy} release") == """
+      Release 2 is live.
+      icu: published (edited by ann; approved by bob, cy)
+      nicu: held back, needs 1 more approval (edited by ann; approved by bob)
+
+      """
+    expect live_table("icu") == "{header}ambrel,mL/h,0,5,60,100\nzorvex,mg/h,1,2,8,10\n"
+    expect live_table("nicu") == "{header}ambrel,mL/h,0,5,50,100\nzorvex,mg/h,0.1,0.2,0.8,1\n"
+    expect ok("verify").starts_with("Release 2 is live, and its approval record is complete")
+    expect ok("review icu") == "icu: same as live\n"
+    expect ok("{cy} release").starts_with("Nothing to release.\n")
+    expect ok("{ann} set shared ambrel mL/h 0 5 50 100")
+      == "Saved.\nicu: changed\nnicu: back to its live table, which voids approval by bob\n"
+  })
+}
+
+test "a new ward isn't published until it's approved" with scenarios {
+  with_draft(() => {
+    expect ok("verify") == "Nothing is live yet.\n"
+    approve_by_two("nicu")
+    _ = ok("{ann} release")
+    expect live_table("icu") is none and live_table("nicu") == ok("show nicu")
+  })
+}
+
+test "a live link that was moved back or removed doesn't cost a release" with scenarios {
+  with_second_release_ready(() => {
+    _ = ok("{ann} release")
+    main_host().run_function(() => {
+      top = io.Folder.open_to_edit("store")
+      top.remove("live")
+      if each(true, false) {
+        file_details.make_symlink_below(top, "live", "releases/000001")
+      }
+    })
+
+    ran = run_command("{ann} release")
+    expect ran.exit_code == 3 and ran.stderr.contains("was published, but live doesn't point to it")
+    expect read_file("store/releases/000002/icu.csv") is not none
+  })
 }

@@ -92,3 +92,34 @@ fn describe(difference: Difference) -> Text {
 fn compare(was: [Text], now: [Text]) -> List<Text> {
   List.filled_by(was.size, i => if was[i] == now[i] { was[i] } else { "{was[i]} -> {now[i]}" })
 }
+
+// Says which wards a release changed, and which changes it left out.
+pub fn released(draft: Draft, release: Release?) -> Text {
+  var text = if release is some(live) {
+    "Release {live.number} is live.\n"
+  } else {
+    "Nothing to release.\n"
+  }
+
+  for ward in draft.pending.keys().sorted() {
+    change = draft.pending[ward]
+    if change.has_enough_approvals() {
+      text.add("{ward}: published ({people(change)})\n")
+    } else {
+      text.add("{ward}: held back, {progress(change)}\n")
+    }
+  }
+
+  text
+}
+
+pub fn evidence(live: Release) -> Text {
+  if live.number == 0 { return "Nothing is live yet.\n" }
+  var text = "Release {live.number} is live, and its approval record is complete and matches.\n"
+  for ward in live.wards.keys().sorted() {
+    approved = live.wards[ward]
+    text.add("{ward}: sha256 {approved.sheet.digest} ({people(approved.change)})\n")
+  }
+
+  text
+}

@@ -3,8 +3,10 @@ import file_details
 import io
 import json
 import unix { Process, ProcessControl }
+import ./changes { Person }
 import ./drafts { Draft }
 import ./problems
+import ./publishing
 import ./releases { Release }
 
 const draft_file = "draft.json"
@@ -60,3 +62,9 @@ fn Store.read_draft(self) -> Draft {
 }
 
 pub fn Store.save_draft(self, draft: Draft) { @folder.save(draft_file, json.encode(draft)) }
+
+pub fn Store.load_live(self) -> Release { publishing.load_live(@folder) }
+
+pub fn Store.publish(self, release: Release, person: Person, now: Moment) {
+  publishing.publish(@folder, release, person, now)
+}
