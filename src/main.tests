@@ -2,8 +2,8 @@
 import file_details
 import io
 import server/scenarios {
-  CommandResult, check_all_or_nothing, check_concurrent, main_host, read_file, run_command,
-  write_file,
+  CommandResult, check_all_or_nothing, check_concurrent, main_host, power_loss, read_file,
+  run_command, write_file,
 }
 
 // What sudo tells the program.
@@ -227,5 +227,55 @@ test "a live link that was moved back or removed doesn't cost a release" with sc
     ran = run_command("{ann} release")
     expect ran.exit_code == 3 and ran.stderr.contains("was published, but live doesn't point to it")
     expect read_file("store/releases/000002/icu.csv") is not none
+  })
+}
+
+// Evidence files have the time of their release in them, so they're compared through `verify`.
+test "whatever fails, the first release is published whole or not at all" with scenarios {
+  with_draft(() => {
+    for ward in ["icu", "nicu"] { approve_by_two(ward) }
+    check_all_or_nothing("{ann} release", reads: ["verify", "status"], ignored_files: [
+      "store/releases/000001/evidence.json",
+    ])
+  })
+}
+
+test "whatever fails, a later release is published whole or not at all" with scenarios {
+  with_second_release_ready(() => {
+    check_all_or_nothing("{ann} release", reads: ["verify", "status"], ignored_files: [
+      "store/releases/000002/evidence.json",
+    ])
+  })
+}
+
+test "what an interrupted release left behind never goes live once it's voided" with scenarios {
+  with_second_release_ready(() => {
+    before = live_table("icu")
+    approved = ok("show icu")
+    simulate(() => { _ = run_command("{ann} release") })
+
+    // The pumps read the files with no help from the program, so nothing may need repair first.
+    after = live_table("icu")
+    expect after == before or after == approved
+
+    _ = ok("{ann} set icu zorvex mg/h 1 2 3 4")
+    _ = ok("{cy} {approval_of("nicu")}")
+    _ = ok("{ann} release")
+    power_loss()
+    expect live_table("icu") == after and live_table("nicu") == ok("show nicu")
+    expect ok("verify").contains("complete and matches")
+  })
+}
+
+test "a release and any other command act as if one ran after the other" with scenarios {
+  with_second_release_ready(() => {
+    other = each(
+      "{bob} release",
+      "{ann} set shared zorvex mg/h 1 2 3 4",
+      "{cy} {approval_of("nicu")}",
+      "verify",
+    )
+    (first, second) = each(("{ann} release", copy other), (copy other, "{ann} release"))
+    check_concurrent(first, second, reads: ["verify", "status"])
   })
 }

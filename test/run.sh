@@ -1,17 +1,7 @@
 #!/bin/sh
 # Tries the built program, $PROGRAM, on a real disk. It runs in an empty folder.
 set -eu
-
-export PUMP_LIMITS_STORE=store
-mkdir -m 755 store
-
-# Runs the program as sudo would for this person.
-as() {
-  person=$1
-  shift
-  case $person in ann) uid=61001 ;; bob) uid=61002 ;; cy) uid=61003 ;; esac
-  SUDO_UID=$uid SUDO_USER=$person "$PROGRAM" "$@"
-}
+. "$(dirname "$0")/common.sh"
 
 # Runs a command that has to fail with this exit code and message.
 expect_failure() {
@@ -36,3 +26,18 @@ as ann add-ward icu
 chmod g+w store
 expect_failure 1 'writable only by its owner' as ann add-ward er
 chmod g-w store
+
+approve_by_two icu
+(umask 077 && as ann release)
+test "$(stat -Lc %a store/releases store/live store/live/* | xargs)" = '755 755 444 444'
+check_hashes
+
+# Edits that run at once are all kept.
+for number in 1 2 3 4 5 6 7 8; do as ann set icu drug-$number mg/h 0 0 1 1 > /dev/null & done
+wait
+test "$("$PROGRAM" show icu --overrides | grep -c ^drug-)" = 8
+
+chmod u+w store/live/icu.csv
+sed -i s/8,10/8,100/ store/live/icu.csv
+expect_failure 3 "icu.csv doesn't have two approvals of its contents" "$PROGRAM" verify
+expect_failure 3 "icu.csv doesn't have two approvals of its contents" as ann release

@@ -1,0 +1,25 @@
+# What the scripts share. Each runs in an empty folder, with the built program in $PROGRAM.
+
+export PUMP_LIMITS_STORE=store
+mkdir -m 755 store
+
+# Runs the program as sudo would for this person.
+as() {
+  person=$1
+  shift
+  case $person in ann) uid=61001 ;; bob) uid=61002 ;; cy) uid=61003 ;; esac
+  SUDO_UID=$uid SUDO_USER=$person "$PROGRAM" "$@"
+}
+
+approve_by_two() {
+  code=$("$PROGRAM" review "$1" | sed -n 's/^To approve: approve .* //p')
+  as bob approve "$1" "$code" > /dev/null
+  as cy approve "$1" "$code" > /dev/null
+}
+
+# Checks the live tables against their evidence with other people's tools.
+check_hashes() {
+  sed -n 's/.*"ward": "\(.*\)".*/\1.csv/p; s/.*"contents": "\(.*\)".*/\1/p' store/live/evidence.json \
+    | awk '/\.csv$/ { file = $0; next } { print $0 "  " file }' \
+    | (cd store/live && sha256sum --check --strict --quiet)
+}
