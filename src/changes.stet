@@ -12,7 +12,7 @@ pub data Proposal {
   replaces: Digest?,  // the live table, or none for a new ward
   contents: Digest,   // the proposed table
   editors: List<Person>,
-}
+} where editors.size > 0, "must name an editor"
 
 // What a reviewer quotes to approve this proposal. It has the edit's number in it, so a table that
 // is changed and then changed back has to be reviewed again.

@@ -91,6 +91,13 @@ test "evidence that's incomplete or misplaced is found" {
   expect damage_in(folder).contains("another release's evidence")
 }
 
+test "evidence that names no editor is found" {
+  folder = written()
+  compact = json.encode(json.decode_saved<Evidence>(io.read("r/evidence.json")))
+  Fs.files["r/evidence.json"] = copy compact.replace(`[{"uid":1001,"name":"ann"}]`, "[]").bytes
+  expect damage_in(folder).contains("must name an editor")
+}
+
 test "a missing file is found" {
   folder = written()
   folder.remove(each("icu.csv", "evidence.json"))
