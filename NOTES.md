@@ -24,3 +24,22 @@
 5. An edit voids the approvals of every ward whose table it changes, and of no other ward.
 6. A release publishes every approved table, and every other ward keeps the table that it had.
 7. After any kill, the live release has a complete and matching approval record.
+
+## Other rules
+- A voided approval stays void, even if the table is changed back.
+- An edit that takes a ward back to its live table ends the change, and clears its editors.
+- Writing the values that an entry already has voids nothing, and doesn't change its author.
+- An approval can't be withdrawn, except by an edit of the table. A third person may add theirs.
+- A ward has no live table until its first one is approved. It can't opt out of a shared drug.
+- `import` adds and replaces entries, and removes none. One bad or repeated row refuses the file.
+- Names of drugs and wards are lower-case letters, digits and hyphens, and begin with a letter. No
+  ward is called `shared`, and a ward's name has at most 251 bytes, to fit in a file's name.
+- A limit is zero or more, with at most 6 decimal places, and is never rounded. `.5`, `5.` and `1e3`
+  are refused. Units are compared as they're written, and never converted.
+- People are told apart by user ID. Root and the store's owner can't edit, approve or release.
+- Anyone else may release, even an editor. With nothing approved, `release` succeeds and does nothing.
+- Old releases are kept. Going back to an old table is an edit, which needs approval like any other,
+  and a `live` link that was moved back by hand counts as damage.
+- A damaged store is never repaired or overwritten. Commands refuse it until it's restored.
+- A store whose folder others may write is refused. Commands wait their turn for its lock, which any
+  account that can read the folder can hold.
