@@ -5,10 +5,17 @@
   account, as reported by sudo, and the store belongs to a service account. Anyone whom sudo lets in
   may edit, approve and release. Root and the service account are trusted, since they can write the
   store's files directly.
-- **Who is a table's editor, when several people had a hand in it?** Here all of them are: everyone
-  whose edit changed the ward's table since it last matched the live one, and whoever wrote values
-  that an edit brings into it, unless those values are already live in some ward. So a pharmacy
-  needs two people who stay out of each change.
+- **Who is a table's editor, when several people had a hand in it?** Here all of these are, so a
+  pharmacy needs two people who stay out of each change:
+  - everyone whose edit changed the ward's table since it last matched the live one
+  - for each drug that differs from the live table, whoever set or unset the ward's entry for it, or
+    the shared entry that the ward inherits, since that table was drafted. For a ward with no live
+    table, this covers only its own entries
+  - whoever set or unset a shared entry that comes into a change by `add-ward` or by an override's
+    removal, however long ago, unless its values are already live in some ward
+- **What if an edit leaves a table as it is, but would make one of its approvers an editor?** That
+  happens when an override with the shared values is set or unset. Here the edit is refused until the
+  change is released or altered, since the spec voids approvals only where an edit has an effect.
 - **Can a ward override just one number of an entry?** Here it can't. An override replaces the whole
   entry, so that a shared change of unit can never be mixed with a ward's old numbers.
 - **May a warning limit equal a hard limit?** Here it may: "within" includes the ends.
@@ -17,7 +24,7 @@
 
 ## Rules that must always hold
 1. No changed table goes live unless two different people, neither of them its editor, approved its
-   exact values.
+   exact values. Nobody approves a change of their own making.
 2. Warning limits lie within hard limits.
 3. A ward's table is the shared entries, with the ward's own in place of those that it overrides.
 4. A reviewer is shown every difference from the live table, and approves only what was shown.
@@ -29,6 +36,8 @@
 - A voided approval stays void, even if the table is changed back.
 - An edit that takes a ward back to its live table ends the change, and clears its editors.
 - Writing the values that an entry already has voids nothing, and doesn't change its author.
+- Entries from a version that didn't number them count as older than every release, and nobody is
+  recorded as having unset one then. Going back to that version isn't supported.
 - An approval can't be withdrawn, except by an edit of the table. A third person may add theirs.
 - A ward has no live table until its first one is approved. It can't opt out of a shared drug.
 - `import` adds and replaces entries, and removes none. One bad or repeated row refuses the file.

@@ -6,6 +6,10 @@ import ./sheets { Digest, Sheet }
 // People are told apart by their user ID alone, so renaming an account doesn't make a new person.
 pub data Person { uid: Int, name: Text }
 
+pub fn add_person(edit people: List<Person>, person: Person) {
+  if not people.any(other => other.uid == person.uid) { people.push(person) }
+}
+
 pub data Proposal {
   ward: Name,
   edit_number: Int,   // of the latest edit that changed the ward's table
@@ -22,7 +26,7 @@ pub fn Proposal.code(self) -> Digest {
 
 pub data Approval { person: Person, at: Moment, contents: Digest }
 
-// The proposal can't be altered, so an edit can only start a new Change, which has no approvals.
+// The proposal can only gain editors, so a new table takes a new Change, which has no approvals.
 pub type Change { pub readonly proposal: Proposal, pub readonly approvals: List<Approval> }
   claim every approval in @approvals { approval.contents == @proposal.contents }
   // allow(slow-guard): each list has a member of staff at most once
@@ -38,6 +42,16 @@ pub type Change { pub readonly proposal: Proposal, pub readonly approvals: List<
 pub Change is Json
 
 pub fn Change.new(take proposal: Proposal) -> Change { Change { proposal, approvals: [] } }
+
+pub data HasApproved { person: Person }
+
+// Adds people who had a hand in the change without altering its table, so its approvals stand.
+pub fn Change.add_editors(edit self, people: [Person]) {
+  for person in people {
+    if @approvals.any(approval => approval.person.uid == person.uid) { fail HasApproved { person } }
+    add_person(edit @proposal.editors, person)
+  }
+}
 
 pub table NotApproved | message: Str {
   wrong_code          | "that isn't the code of the current change, so review it again"

@@ -29,6 +29,7 @@ fn explain(bad: BadEdit) -> Text {
     :ward_exists(ward) => "there's already a ward called {ward}"
     :ward_is_live(ward) => "{ward} has a live table, so it can't be removed"
     :no_such_entry(drug) => "there's no entry for {drug} there"
+    :approver_would_be_editor(ward, person) => "that would make {person.name} an editor of a change they've approved, so release {ward} first"
   }
 }
 

@@ -1,10 +1,11 @@
 // The tables as they're being edited, with a change for each ward whose table isn't the live one.
 import json { Json }
-import ./changes { Approved, Change, Person, Proposal }
+import ./changes { Approved, Change, Person, Proposal, add_person }
 import ./layers { BadEdit, Edit, Layers }
 import ./limits { Name }
+import ./makers
 import ./releases { Release }
-import ./sheets { Sheet, Table }
+import ./sheets { Sheet }
 import ./tables
 
 pub type Draft {
@@ -33,12 +34,21 @@ spec fn is_fresh(change: Change?, editor: Person) -> Bool {
   }
 }
 
+// Whether a change, or the lack of one, is as it was, except that it may have gained editors.
+spec fn is_kept(was: Change?, now: Change?) -> Bool {
+  before = was else return now is none
+  now is some(after)
+    and after.approvals == before.approvals
+    and after.proposal == Proposal { ..before.proposal, editors: after.proposal.editors }
+    and before.proposal.editors.is_prefix_of(after.proposal.editors)
+}
+
 pub fn Draft.apply(edit self, action: Edit, editor: Person, live: Release) {
   // An edit voids the approvals of every ward whose table it changes, and of no other ward.
   claim if succeeds {
     every ward: Name {
       if same_table(old @layers, @layers, ward) {
-        @pending.get(ward) == (old @pending).get(ward)
+        is_kept((old @pending).get(ward), @pending.get(ward))
       } else {
         is_fresh(@pending.get(ward), editor)
       }
@@ -49,7 +59,7 @@ pub fn Draft.apply(edit self, action: Edit, editor: Person, live: Release) {
 
   if action is :remove_ward(ward) and live.wards.has(ward) { fail BadEdit.ward_is_live(ward) }
   var edited = copy @layers
-  edited.apply(action, editor)
+  edited.apply(action, editor, @edit_count + 1)
 
   var pending = Map<Name, Change>()
   for ward, _ in edited.wards {
@@ -57,7 +67,7 @@ pub fn Draft.apply(edit self, action: Edit, editor: Person, live: Release) {
       if not edited.wards.has(name) or _rest.has(name) {
         not pending.has(name)
       } else if same_table(@layers, edited, name) {
-        pending.get(name) == @pending.get(name)
+        is_kept(@pending.get(name), pending.get(name))
       } else {
         is_fresh(pending.get(name), editor)
       }
@@ -71,55 +81,37 @@ pub fn Draft.apply(edit self, action: Edit, editor: Person, live: Release) {
 
 // Returns a ward's change once the layers have been edited, or none if its table is the live one.
 fn Draft.change_after(self, edited: Layers, ward: Name, editor: Person, live: Release) -> Change? {
-  claim if same_table(@layers, edited, ward) {
-    result == @pending.get(ward)
-  } else {
-    is_fresh(result, editor)
+  claim if succeeds {
+    if same_table(@layers, edited, ward) {
+      is_kept(@pending.get(ward), result)
+    } else {
+      is_fresh(result, editor)
+    }
   }
 
-  claim if result is some(change) { change.proposal.ward == ward }
+  claim if succeeds and result is some(change) { change.proposal.ward == ward }
 
-  was = @layers.table_of(ward)
   now = try edited.table_of(ward)
-  if was == now { return @pending.get(ward) }
+  is_same = @layers.table_of(ward) == now
+  if is_same and not @pending.has(ward) { return none }
+
+  authors = makers.recent_authors(edited, ward, live)
+    + makers.uncovered_authors(@layers, edited, ward, live)
+  if is_same {
+    // This edit may not void an approval, so it's refused if it would make one unfair.
+    var kept = copy @pending[ward]
+    kept.add_editors(authors) catch e { fail BadEdit.approver_would_be_editor(ward, e.person) }
+    return kept
+  }
 
   var editors = copy @pending.get(ward)?.proposal.editors else []
-  for author in unreviewed_authors(edited, ward, was else Map(), now, live) {
-    add_editor(edit editors, author)
-  }
-
-  add_editor(edit editors, editor)
+  for author in authors { add_person(edit editors, author) }
+  add_person(edit editors, editor)
 
   contents = Sheet(now).digest
   replaces = live.digest_of(ward)
   if replaces == contents { return none }
   Change(Proposal { ward, edit_number: @edit_count + 1, replaces, contents, editors })
-}
-
-// An edit can bring in values that someone else wrote, as when it adds a ward or removes an
-// override. Their authors are editors too, unless the values have already been reviewed and
-// released. Without that exception, in time nobody could approve a new ward.
-fn unreviewed_authors(
-  edited: Layers,
-  ward: Name,
-  was: Table,
-  now: Table,
-  live: Release,
-) -> List<Person> {
-  var authors = List<Person>()
-  for drug, limits in now {
-    if was.get(drug) == limits or live.has_entry(drug, limits) { continue }
-    add_editor(
-      edit authors,
-      edited.author_of(ward, drug) else panic("each row comes from an entry"),
-    )
-  }
-
-  authors
-}
-
-fn add_editor(edit editors: List<Person>, person: Person) {
-  if not editors.any(editor => editor.uid == person.uid) { editors.push(person) }
 }
 
 pub data NothingPending { ward: Name }

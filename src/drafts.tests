@@ -29,7 +29,10 @@ test "a shared edit voids approvals only where it has an effect" {
 test "an override with the shared values voids nothing" {
   var draft = approved_draft()
   draft.apply(:put(:ward("icu"), table_of("zorvex", 5)), dee, Release.none_yet())
-  expect draft.pending == approved_draft().pending
+  was = approved_draft().pending
+  expect draft.pending["icu"].approvals == was["icu"].approvals
+  expect draft.pending["icu"].proposal == Proposal { ..was["icu"].proposal, editors: [ann, dee] }
+  expect draft.pending["nicu"] == was["nicu"]
 }
 
 test "changing a table back doesn't revive its approvals or its code" {
@@ -90,9 +93,64 @@ test "a draft that no edit could have left is refused" {
   var draft = approved_draft()
   live = draft.release(Release.none_yet())
   var tampered = each(approved_draft(), copy draft)
-  tampered.layers.apply(:put(:common, table_of("zorvex", 500)), ann)
+  tampered.layers.apply(:put(:common, table_of("zorvex", 500)), ann, 5)
   expect tampered.reconcile(each(Release.none_yet(), copy live)) fails Mismatch { ward: "icu" }
 
   var empty = Draft()
   expect empty.reconcile(live) fails Mismatch { ward: "icu" }
+}
+
+const unnumbered_draft: [u8] = embed "samples/unnumbered-draft.json"
+
+test "a draft from before entries were numbered keeps its approvals" {
+  var draft = json.decode_saved<Draft>(unnumbered_draft)
+  draft.reconcile(Release.none_yet())
+  live = draft.release(Release.none_yet())
+  expect live.wards["nicu"].sheet.text.ends_with("\nzorvex,mg/h,1,2,8,10\n")
+}
+
+test "nobody approves an override of theirs that a shared edit hid for a while" {
+  var draft = approved_draft()
+  live = draft.release(Release.none_yet())
+  hard_max = each(100, 1)  // 1 is live in nicu.
+  draft.apply(:put(:common, table_of("zorvex", hard_max)), ann, live)
+  draft.apply(:put(:ward("icu"), table_of("zorvex", hard_max)), dee, live)
+  draft.apply(:put(:common, table_of("zorvex", 5)), ann, live)
+  expect draft.approve_as("icu", [dee]) fails NotApproved.is_editor
+}
+
+test "nobody approves the removal of a drug that they unset" {
+  var draft = approved_draft()
+  var live = draft.release(Release.none_yet())
+  draft.apply(:unset(:common, "zorvex"), dee, live)
+  is_released_meanwhile = each(false, true)
+  if is_released_meanwhile {
+    draft.apply(:put(:ward("nicu"), table_of("ambrel", 9)), ann, live)
+    draft.approve_as("nicu", [bob, dee])
+    live = draft.release(live)
+  }
+
+  draft.apply(:unset(:ward("nicu"), "zorvex"), ann, live)
+  expect draft.approve_as("nicu", [dee]) fails NotApproved.is_editor
+}
+
+test "whoever unsets an override is an editor of the drug's next change, and of no later one" {
+  var draft = approved_draft()
+  var live = draft.release(Release.none_yet())
+  draft.apply(:put(:common, table_of("zorvex", 1)), ann, live)
+  draft.apply(:unset(:ward("nicu"), "zorvex"), dee, live)
+  draft.apply(:put(:common, table_of("zorvex", 5)), ann, live)
+  expect draft.approve_as("nicu", [dee]) fails NotApproved.is_editor
+
+  draft.approve_as("nicu", [bob, cy])
+  live = draft.release(live)
+  draft.apply(:put(:common, table_of("zorvex", 6)), ann, live)
+  expect draft.pending["nicu"].proposal.editors == [ann]
+}
+
+test "a new ward's editors include the author of equal values that an edit uncovers" {
+  var draft = approved_draft()
+  draft.apply(:put(:common, table_of("zorvex", 1)), dee, Release.none_yet())
+  draft.apply(:unset(:ward("nicu"), "zorvex"), ann, Release.none_yet())
+  expect draft.approve_as("nicu", [dee]) fails NotApproved.is_editor
 }

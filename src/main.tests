@@ -156,6 +156,20 @@ test "editing a shared entry voids approvals wherever it has an effect" with sce
   })
 }
 
+test "an edit that leaves the table alone adds an editor, unless they've approved" with scenarios {
+  with_draft(() => {
+    _ = ok("{bob} {approval_of("icu")}")
+    before = read_file("store/draft.json")
+    expect run_command("{bob} set icu zorvex mg/h 1 2 8 10") == problem(
+      1,
+      "that would make bob an editor of a change they've approved, so release icu first",
+    )
+    expect read_file("store/draft.json") == before
+    expect ok("{cy} set icu zorvex mg/h 1 2 8 10")
+      == "Saved.\nicu: same table, now edited by ann, cy; approved by bob\nNot affected: nicu\n"
+  })
+}
+
 test "an approval is neither lost to another nor carried over an edit" with scenarios {
   with_draft(() => {
     other = each("{cy} {approval_of("icu")}", "{ann} set shared zorvex mg/h 1 2 3 4")

@@ -19,16 +19,19 @@ type Step =
   | approve_by_two(Who, Ward)
   | release
 
-data Cell { value: Int = 0, author: Int = 0 }
+data Cell { value: Int = 0, author: Int = 0, written_at: Int = 0 }
 
 data ModelWard {
   own: List<Cell> = [Cell {}, Cell {}],
   live: List<Int>? = none,
+  changed_at: Int = 0,
+  live_changed_at: Int = 0,
   editors: Set<Int> = Set.of([0]),
   approvers: Set<Int> = Set(),
 }
 
 data Model {
+  time: Int = 0,
   common: List<Cell> = [Cell {}, Cell {}],
   wards: List<ModelWard> = [ModelWard {}, ModelWard {}],
 }
@@ -41,18 +44,40 @@ fn Model.cell(self, ward: Int, drug: Int) -> Cell {
 fn Model.values(self, ward: Int) -> List<Int> { [@cell(ward, 0).value, @cell(ward, 1).value] }
 
 fn Model.write(edit self, who: Int, place: Int?, drug: Int, value: Int) {
-  before = [@values(0), @values(1)]
+  before = copy self
+  @time += 1
   edit cells = if place is some(ward) { @wards[ward].own } else { @common }
-  if cells[drug].value != value { cells[drug] = Cell { value, author: who } }
+  if cells[drug].value != value { cells[drug] = Cell { value, author: who, written_at: @time } }
   for ward in 0..2 {
-    if @values(ward) == before[ward] { continue }
-    cell = @cell(ward, drug)
-    is_released = @wards.any(other => other.live is some(live) and live[drug] == cell.value)
-    @wards[ward].approvers = Set()
-    @wards[ward].editors.add(who)
-    if cell.value > 0 and not is_released { @wards[ward].editors.add(cell.author) }
+    if @values(ward) != before.values(ward) {
+      @wards[ward].changed_at = @time
+      @wards[ward].approvers = Set()
+      @wards[ward].editors.add(who)
+    }
+
+    authors = @authors(ward, drug, before)
+    @wards[ward].editors.extend(authors)
     if @wards[ward].live == @values(ward) { @wards[ward].editors = Set() }
   }
+
+  if @wards.any(ward => ward.editors.has_any(ward.approvers)) { self = before }
+}
+
+// Those who are editors for having written one of a drug's two cells.
+fn Model.authors(self, index: Int, drug: Int, before: Model) -> List<Int> {
+  ward = @wards[index]
+  var authors = List<Int>()
+  if @cell(index, drug).value == (ward.live.map(live => live[drug]) else 0) { return authors }
+  (own, common) = (ward.own[drug], @common[drug])
+  if own.written_at > ward.live_changed_at { authors.push(own.author) }
+  if own.value > 0 or common.written_at == 0 { return authors }
+
+  is_recent = ward.live is not none and common.written_at > ward.live_changed_at
+  is_uncovered = before.wards[index].own[drug].value > 0
+  is_released = common.value > 0
+    and @wards.any(other => other.live is some(live) and live[drug] == common.value)
+  if is_recent or (is_uncovered and not is_released) { authors.push(common.author) }
+  authors
 }
 
 fn Model.approve(edit self, who: Int, ward: Int) {
@@ -63,7 +88,12 @@ fn Model.approve(edit self, who: Int, ward: Int) {
 fn Model.release(edit self) {
   for ward in 0..2 {
     if @wards[ward].approvers.size < 2 { continue }
-    @wards[ward] = ModelWard { own: @wards[ward].own, live: @values(ward), editors: Set() }
+    @wards[ward] = ModelWard {
+      own: @wards[ward].own,
+      live: @values(ward),
+      live_changed_at: @wards[ward].changed_at,
+      editors: Set(),
+    }
   }
 }
 
@@ -93,7 +123,8 @@ test "edits, approvals and releases match the model" (steps: List<Step>) {
           :put(scope, table_of(name, value))
         }
 
-        draft.apply(action, person(who), live) catch :no_such_entry(_) {}
+        draft.apply(action, person(who), live) catch :no_such_entry(_)
+          | :approver_would_be_editor(_, _) {}
         model.write(who, place, drug, value)
       }
       :approve(who, ward) => approve(edit draft, edit model, who, ward)

@@ -22,6 +22,16 @@ pub fn Release.put(edit self, take approved: Approved) {
 
 pub fn Release.digest_of(self, ward: Name) -> Digest? { @wards.get(ward)?.sheet.digest }
 
+pub fn Release.limits_of(self, ward: Name, drug: Name) -> Limits? {
+  approved = try @wards.get(ward)
+  approved.sheet.rows.get(drug)
+}
+
+// Returns the number of the edit that drafted a ward's table, or 0 if it has none.
+pub fn Release.edit_number_of(self, ward: Name) -> Int {
+  @wards.get(ward)?.change.proposal.edit_number else 0
+}
+
 // Returns whether any ward uses exactly these limits for this drug.
 pub fn Release.has_entry(self, drug: Name, limits: Limits) -> Bool {
   @wards.any((_, approved) => approved.sheet.rows.get(drug) == limits)

@@ -19,6 +19,11 @@ pub fn effects(was: Draft, now: Draft) -> Text {
       continue
     }
 
+    if after is some(change) and before?.proposal.contents == change.proposal.contents {
+      text.add("{ward}: same table, now {people(change)}\n")
+      continue
+    }
+
     text.add(if after is none { "{ward}: back to its live table" } else { "{ward}: changed" })
     if before is some(change) and not change.approvals.is_empty() {
       text.add(", which voids approval by {approvers(change)}")

@@ -3,14 +3,16 @@ import ./changes { Person }
 import ./limits { Limits, Name }
 import ./sheets { Table }
 
-pub data Entry { limits: Limits, author: Person }
+// An entry that's unset stays behind with no limits, since whoever removed it had a hand in the
+// table too. One that was saved before entries were numbered counts as older than every release.
+pub data Entry { limits: Limits?, author: Person, edit_number: Size = 0 }
 
 // The shared entries, or one ward's overrides, by drug.
 pub type Layer = Map<Name, Entry>
 
 // The limits that apply to a drug in a ward.
 pub spec fn limits_for(common: Layer, overrides: Layer, drug: Name) -> Limits? {
-  if overrides.get(drug) is some(own) { return own.limits }
+  if overrides.get(drug) is some(own) and own.limits is not none { return own.limits }
   if common.get(drug) is some(entry) { entry.limits } else { none }
 }
 
@@ -18,8 +20,27 @@ pub fn effective(common: Layer, overrides: Layer) -> Table {
   claim every drug: Name { result.get(drug) == limits_for(common, overrides, drug) }
 
   var rows: Table = Map()
-  for drug, entry in common { rows[drug] = entry.limits }
-  for drug, entry in overrides { rows[drug] = entry.limits }
+  for drug, entry in common {
+    invariant every name: Name {
+      rows.get(name) == if _rest.has(name) { none } else { common.get(name)?.limits }
+    }
+
+    if entry.limits is some(inherited) { rows[drug] = inherited }
+  }
+
+  for drug, entry in overrides {
+    invariant every name: Name {
+      rows.get(name)
+        == if _rest.has(name) {
+          common.get(name)?.limits
+        } else {
+          limits_for(common, overrides, name)
+        }
+    }
+
+    if entry.limits is some(own) { rows[drug] = own }
+  }
+
   rows
 }
 
