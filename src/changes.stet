@@ -59,12 +59,15 @@ pub table NotApproved | message: Str {
   repeated            | "you've already approved this change"
 }
 
+// An approval is taken just when it's of this proposal, and by someone new who isn't an editor.
+pub spec fn Change.accepts(self, person: Person, code: Str) -> Bool {
+  code == @proposal.code()
+    and every editor in @proposal.editors { editor.uid != person.uid }
+    and every approval in @approvals { approval.person.uid != person.uid }
+}
+
 pub fn Change.approve(edit self, person: Person, code: Str, now: Moment) {
-  // An approval is taken just when it's of this proposal, and by someone new who isn't an editor.
-  claim succeeds
-    == (code == (old @proposal).code()
-      and every editor in old @proposal.editors { editor.uid != person.uid }
-      and every approval in old @approvals { approval.person.uid != person.uid })
+  claim succeeds == (old self).accepts(person, code)
   claim @proposal == old @proposal
   claim if fails { @approvals == old @approvals }
   claim if succeeds {

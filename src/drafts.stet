@@ -1,6 +1,6 @@
 // The tables as they're being edited, with a change for each ward whose table isn't the live one.
 import json { Json }
-import ./changes { Approved, Change, Person, Proposal, add_person }
+import ./changes { Approval, Approved, Change, Person, Proposal, add_person }
 import ./layers { BadEdit, Edit, Layers }
 import ./limits { Name }
 import ./makers
@@ -55,7 +55,14 @@ pub fn Draft.apply(edit self, action: Edit, editor: Person, live: Release) {
     }
   }
 
+  // It writes just what was asked, under a number that no earlier edit had.
+  claim if succeeds {
+    @edit_count == old @edit_count + 1
+      and @layers.is_edit_of(old @layers, action, editor, @edit_count)
+  }
+
   claim if fails { identical(self, old self) }
+  claim if action is :remove_ward(ward) and live.wards.has(ward) { fails }
 
   if action is :remove_ward(ward) and live.wards.has(ward) { fail BadEdit.ward_is_live(ward) }
   var edited = copy @layers
@@ -117,6 +124,24 @@ fn Draft.change_after(self, edited: Layers, ward: Name, editor: Person, live: Re
 pub data NothingPending { ward: Name }
 
 pub fn Draft.approve(edit self, ward: Name, person: Person, code: Str, now: Moment) {
+  claim succeeds == ((old @pending).get(ward) is some(change) and change.accepts(person, code))
+  claim if fails { self == old self }
+
+  // The ward's change gains this one approval, and nothing else in the draft is touched.
+  claim if succeeds {
+    (old @pending).get(ward) is some(was)
+      and @pending.get(ward) is some(change)
+      and change.proposal == was.proposal
+      and change.approvals
+        == was.approvals + [Approval { person, at: now, contents: was.proposal.contents }]
+  }
+
+  claim every other: Name {
+    other == ward or @pending.get(other) == (old @pending).get(other)
+  }
+
+  claim identical(@layers, old @layers) and @edit_count == old @edit_count
+
   edit change = @pending.get(ward) else fail NothingPending { ward }
   change.approve(person, code, now)
 }
@@ -175,15 +200,49 @@ fn Draft.approved(self, ward: Name, change: Change) -> Approved {
 // A ward's table is neither the live one nor the one in its pending change. No edit leaves it so.
 pub data Mismatch { ward: Name }
 
+// Whether a ward's table is the one that its change puts in place of the live one, or if it has no
+// change, the live one. A ward that isn't in the draft can have neither.
+spec fn Draft.matches_live(self, ward: Name, live: Release) -> Bool {
+  overrides =
+    @layers.wards.get(ward) else return not @pending.has(ward) and not live.wards.has(ward)
+  rows = tables.effective(@layers.common, overrides)
+  change = @pending.get(ward) else return live.wards.get(ward)?.sheet.rows == rows
+  change.proposal.replaces == live.digest_of(ward)
+    and change.proposal.contents == Sheet(rows).digest
+}
+
 // Checks a saved draft against the live release, and drops the changes that have been released.
 // A release leaves that to the next command, so that it doesn't have to save the draft as well.
 pub fn Draft.reconcile(edit self, live: Release) {
+  // A change is dropped just when its table is live, and nothing else in the draft is touched.
+  claim every ward: Name {
+    was = (old @pending).get(ward)
+    @pending.get(ward) == if was?.proposal.contents == live.digest_of(ward) { none } else { was }
+  }
+
+  claim identical(@layers, old @layers) and @edit_count == old @edit_count
+
+  // A draft is refused just when one of its wards doesn't match.
+  claim if succeeds {
+    every ward: Name { @matches_live(ward, live) }
+  }
+
+  claim if fails mismatch { not @matches_live(mismatch.ward, live) }
+
   @pending.retain((ward, change) => live.digest_of(ward) != change.proposal.contents)
   for ward in @pending.keys() + live.wards.keys() {
     if not @layers.wards.has(ward) { fail Mismatch { ward } }
   }
 
+  prove every ward, _ in @pending { @layers.wards.has(ward) }
+  prove every ward, _ in live.wards { @layers.wards.has(ward) }
+  prove every ward: Name {
+    if @pending.has(ward) or live.wards.has(ward) { @layers.wards.has(ward) }
+  }
+
   for ward, overrides in @layers.wards {
+    invariant every name: Name { _rest.has(name) or @matches_live(name, live) }
+
     rows = tables.effective(@layers.common, overrides)
     matches = if @pending.get(ward) is some(change) {
       change.proposal.replaces == live.digest_of(ward)

@@ -34,7 +34,63 @@ pub fn Layers.inherits(self, ward: Name, drug: Name) -> Bool {
   @wards.get(ward) is some(overrides) and overrides.get(drug)?.limits is none
 }
 
+spec fn Layers.entry(self, scope: Scope, drug: Name) -> Entry? {
+  :ward(ward) = scope else return @common.get(drug)
+  if @wards.get(ward) is some(overrides) { overrides.get(drug) } else { none }
+}
+
+// Whether the ward or the entry that an edit names is there, or for a new ward, isn't yet.
+pub spec fn Layers.allows(self, action: Edit) -> Bool {
+  match action {
+    :add_ward(ward) => not @wards.has(ward)
+    :remove_ward(ward) | :put(:ward(ward), _) => @wards.has(ward)
+    :put(:common, _) => true
+    :unset(scope, drug) => @entry(scope, drug)?.limits is not none
+  }
+}
+
+// Whether these layers are `was` with just what the edit asks for, in its editor's name.
+pub spec fn Layers.is_edit_of(
+  self,
+  was: Layers,
+  action: Edit,
+  author: Person,
+  edit_number: Size,
+) -> Bool {
+  has_right_wards = every ward: Name {
+    @wards.has(ward) == match action {
+      :add_ward(added) if added == ward => true
+      :remove_ward(removed) if removed == ward => false
+      else => was.wards.has(ward)
+    }
+  }
+
+  has_right_wards and every scope: Scope, drug: Name {
+    before = was.entry(scope, drug)
+    @entry(scope, drug) == match action {
+      :remove_ward(ward) if scope == :ward(ward) => none
+      :put(place, rows)
+        if place == scope and rows.has(drug) and rows.get(drug) != before?.limits => Entry {
+          limits: rows.get(drug),
+          author,
+          edit_number,
+        }
+      :unset(place, name) if place == scope and name == drug => Entry {
+        limits: none,
+        author,
+        edit_number,
+      }
+      else => before
+    }
+  }
+}
+
 pub fn Layers.apply(edit self, action: Edit, editor: Person, edit_number: Size) {
+  // An edit writes just what was asked, or else nothing.
+  claim succeeds == (old self).allows(action)
+  claim if succeeds { @is_edit_of(old self, action, editor, edit_number) }
+  claim if fails { self == old self }
+
   match action {
     :add_ward(ward) => {
       if @wards.has(ward) { fail BadEdit.ward_exists(ward) }
@@ -63,6 +119,15 @@ fn Layers.edit_layer(edit self, scope: Scope, change: fn(edit Layer) fails BadEd
 // An entry whose values stay the same keeps its author. Otherwise a colleague who only imported
 // them again would free that author to approve them.
 fn put(edit layer: Layer, rows: Table, author: Person, edit_number: Size) {
+  claim every name: Name {
+    layer.get(name)
+      == if rows.has(name) and rows.get(name) != (old layer).get(name)?.limits {
+        Entry { limits: rows.get(name), author, edit_number }
+      } else {
+        (old layer).get(name)
+      }
+  }
+
   for drug, limits in rows {
     if layer.get(drug)?.limits != limits { layer[drug] = Entry { limits, author, edit_number } }
   }
