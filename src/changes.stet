@@ -6,8 +6,19 @@ import ./sheets { Digest, Sheet }
 // People are told apart by their user ID alone, so renaming an account doesn't make a new person.
 pub data Person { uid: Int, name: Text }
 
+pub fn is_among(person: Person, people: [Person]) -> Bool {
+  claim result == any other in people { other.uid == person.uid }
+
+  people.any(other => other.uid == person.uid)
+}
+
 pub fn add_person(edit people: List<Person>, person: Person) {
-  if not people.any(other => other.uid == person.uid) { people.push(person) }
+  claim (old people).is_prefix_of(people)
+  claim every other: Person {
+    is_among(other, people) == (other.uid == person.uid or is_among(other, old people))
+  }
+
+  if not is_among(person, people) { people.push(person) }
 }
 
 pub data Proposal {
@@ -47,6 +58,10 @@ pub data HasApproved { person: Person }
 
 // Adds people who had a hand in the change without altering its table, so its approvals stand.
 pub fn Change.add_editors(edit self, people: [Person]) {
+  claim if succeeds {
+    every person in people { is_among(person, @proposal.editors) }
+  }
+
   for person in people {
     if @approvals.any(approval => approval.person.uid == person.uid) { fail HasApproved { person } }
     add_person(edit @proposal.editors, person)

@@ -1,6 +1,6 @@
 // The tables as they're being edited, with a change for each ward whose table isn't the live one.
 import json { Json }
-import ./changes { Approval, Approved, Change, Person, Proposal, add_person }
+import ./changes { Approval, Approved, Change, Person, Proposal, add_person, is_among }
 import ./layers { BadEdit, Edit, Layers }
 import ./limits { Name }
 import ./makers
@@ -43,6 +43,20 @@ spec fn is_kept(was: Change?, now: Change?) -> Bool {
     and before.proposal.editors.is_prefix_of(after.proposal.editors)
 }
 
+// Whether a ward's change, if it has one, names everyone whose entries are behind it after an edit.
+spec fn names_makers(change: Change?, was: Layers, now: Layers, ward: Name, live: Release) -> Bool {
+  if change is some(found) {
+    makers.has_recent_authors(found.proposal.editors, now, ward, live)
+      and makers.has_uncovered_authors(found.proposal.editors, was, now, ward, live)
+  }
+}
+
+spec fn keeps_editors(was: Change?, now: Change?) -> Bool {
+  if was is some(before) and now is some(after) {
+    before.proposal.editors.is_prefix_of(after.proposal.editors)
+  }
+}
+
 pub fn Draft.apply(edit self, action: Edit, editor: Person, live: Release) {
   // An edit voids the approvals of every ward whose table it changes, and of no other ward.
   claim if succeeds {
@@ -52,6 +66,14 @@ pub fn Draft.apply(edit self, action: Edit, editor: Person, live: Release) {
       } else {
         is_fresh(@pending.get(ward), editor)
       }
+    }
+  }
+
+  // Each change keeps its editors, and gains the authors of the entries that are now behind it.
+  claim if succeeds {
+    every ward: Name {
+      keeps_editors((old @pending).get(ward), @pending.get(ward))
+        and names_makers(@pending.get(ward), old @layers, @layers, ward, live)
     }
   }
 
@@ -80,6 +102,11 @@ pub fn Draft.apply(edit self, action: Edit, editor: Person, live: Release) {
       }
     }
 
+    invariant every name: Name {
+      keeps_editors(@pending.get(name), pending.get(name))
+        and names_makers(pending.get(name), @layers, edited, name, live)
+    }
+
     if @change_after(edited, ward, editor, live) is some(change) { pending[ward] = change }
   }
 
@@ -97,13 +124,14 @@ fn Draft.change_after(self, edited: Layers, ward: Name, editor: Person, live: Re
   }
 
   claim if succeeds and result is some(change) { change.proposal.ward == ward }
+  claim if succeeds { keeps_editors(@pending.get(ward), result) }
+  claim if succeeds { names_makers(result, @layers, edited, ward, live) }
 
   now = try edited.table_of(ward)
   is_same = @layers.table_of(ward) == now
   if is_same and not @pending.has(ward) { return none }
 
-  authors = makers.recent_authors(edited, ward, live)
-    + makers.uncovered_authors(@layers, edited, ward, live)
+  authors = makers.after_edit(@layers, edited, ward, live)
   if is_same {
     // This edit may not void an approval, so it's refused if it would make one unfair.
     var kept = copy @pending[ward]
@@ -112,8 +140,17 @@ fn Draft.change_after(self, edited: Layers, ward: Name, editor: Person, live: Re
   }
 
   var editors = copy @pending.get(ward)?.proposal.editors else []
-  for author in authors { add_person(edit editors, author) }
+  for index, author in authors {
+    invariant every added in authors[..index] { is_among(added, editors) }
+    invariant if @pending.get(ward) is some(was) { was.proposal.editors.is_prefix_of(editors) }
+
+    add_person(edit editors, author)
+  }
+
   add_person(edit editors, editor)
+  prove every person: Person {
+    if is_among(person, authors) { is_among(person, editors) }
+  }
 
   contents = Sheet(now).digest
   replaces = live.digest_of(ward)
@@ -148,6 +185,7 @@ pub fn Draft.approve(edit self, ward: Name, person: Person, code: Str, now: Mome
 
 // Returns the release that follows `live`, or none if no change has enough approvals.
 pub fn Draft.next_release(self, live: Release) -> Release? {
+  proved require @has_every_editor(live)
   claim (result is none) == every ward: Name { not is_ready(@pending.get(ward)) }
   claim if result is some(next) { next.number == live.number + 1 }
 
@@ -159,6 +197,16 @@ pub fn Draft.next_release(self, live: Release) -> Release? {
       } else {
         identical(next.wards.get(ward), live.wards.get(ward))
       }
+    }
+  }
+
+  // No table goes live on the approval of someone whose own entries made the change.
+  claim if result is some(next) {
+    every ward, approved in next.wards {
+      identical(next.wards.get(ward), live.wards.get(ward))
+        or every approval in approved.change.approvals {
+          makers.is_bystander(approval.person, @layers, ward, live)
+        }
     }
   }
 
@@ -197,7 +245,7 @@ fn Draft.approved(self, ward: Name, change: Change) -> Approved {
   Approved.of(Sheet(rows), change) else panic("a pending change is of its ward's table")
 }
 
-// A ward's table is neither the live one nor the one in its pending change. No edit leaves it so.
+// What's saved for a ward is something that no edit could have left.
 pub data Mismatch { ward: Name }
 
 // Whether a ward's table is the one that its change puts in place of the live one, or if it has no
@@ -209,6 +257,32 @@ spec fn Draft.matches_live(self, ward: Name, live: Release) -> Bool {
   change = @pending.get(ward) else return live.wards.get(ward)?.sheet.rows == rows
   change.proposal.replaces == live.digest_of(ward)
     and change.proposal.contents == Sheet(rows).digest
+}
+
+// Whether each change names the recent authors of the entries behind it, and the next edit will
+// count as recent.
+pub spec fn Draft.has_every_editor(self, live: Release) -> Bool {
+  (every ward, _ in @layers.wards { live.edit_number_of(ward) <= @edit_count })
+    and every ward, change in @pending {
+      makers.has_recent_authors(change.proposal.editors, @layers, ward, live)
+    }
+}
+
+// Checks that a saved draft has lost no editor. One whose count is behind the live release's is an
+// older copy, and its next edits would pass for old ones.
+pub fn Draft.check_editors(self, live: Release) {
+  claim if succeeds { @has_every_editor(live) }
+
+  for ward, _ in @layers.wards {
+    if live.edit_number_of(ward) > @edit_count { fail Mismatch { ward } }
+  }
+
+  for ward, change in @pending {
+    authors = makers.recent_authors(@layers, ward, live)
+    if not authors.all(author => is_among(author, change.proposal.editors)) {
+      fail Mismatch { ward }
+    }
+  }
 }
 
 // Checks a saved draft against the live release, and drops the changes that have been released.

@@ -293,3 +293,18 @@ test "a release and any other command act as if one ran after the other" with sc
     check_concurrent(first, second, reads: ["verify", "status"])
   })
 }
+
+test "a draft that has lost an editor, or is older than the live release, is refused"
+    with scenarios {
+  with_second_release_ready(() => {
+    saved = read_file("store/draft.json") else panic("it was saved")
+    for (from, to) in [
+      (`"editors":[{"uid":1001,`, `"editors":[{"uid":1004,`),
+      (`"edit_count":5`, `"edit_count":1`),
+    ] {
+      write_file("store/draft.json", saved.replace(from, to))
+      expect run_command("{ann} release")
+        == problem(3, "the store is damaged: draft.json doesn't match the recorded edits of icu")
+    }
+  })
+}

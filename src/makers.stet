@@ -1,18 +1,79 @@
 // Who had a hand in a ward's change, besides those whose edits changed its table. An edit can leave
 // the table as it is, and yet be all that makes it differ from the live one later.
-import ./changes { Person, add_person }
+import ./changes { Person, add_person, is_among }
 import ./layers { Layers }
 import ./limits { Name }
 import ./releases { Release }
-import ./tables { Layer }
+import ./tables { Entry, Layer }
 
-// Returns who has set or unset an entry behind one of the ward's differences, since its live table
-// was drafted. The shared entries of a ward that has none are left to `uncovered_authors`.
+// Whether each of a ward's differences from its live table would be just the same, whatever stood
+// in place of the entries that this person has set or unset since that table was drafted. If the
+// ward has no live table, that covers its own entries only.
+pub spec fn is_bystander(person: Person, layers: Layers, ward: Name, live: Release) -> Bool {
+  overrides = layers.wards.get(ward) else return true
+  drafted = live.edit_number_of(ward)
+  every drug: Name, other_common: Layer, other_overrides: Layer {
+    proposed = tables.limits_for(layers.common, overrides, drug)
+    wrote_common = live.wards.has(ward) and wrote_after(person, layers.common.get(drug), drafted)
+    wrote_override = wrote_after(person, overrides.get(drug), drafted)
+    if proposed != live.limits_of(ward, drug)
+        and (wrote_common or other_common.get(drug) == layers.common.get(drug))
+        and (wrote_override or other_overrides.get(drug) == overrides.get(drug)) {
+      tables.limits_for(other_common, other_overrides, drug) == proposed
+    }
+  }
+}
+
+spec fn wrote_after(person: Person, entry: Entry?, edit_number: Int) -> Bool {
+  entry is some(found) and found.author.uid == person.uid and found.edit_number > edit_number
+}
+
+// Returns the authors of the entries that are behind a ward's change after an edit.
+pub fn after_edit(was: Layers, now: Layers, ward: Name, live: Release) -> List<Person> {
+  claim has_recent_authors(result, now, ward, live)
+  claim has_uncovered_authors(result, was, now, ward, live)
+
+  recent_authors(now, ward, live) + uncovered_authors(was, now, ward, live)
+}
+
+// Whether these people include everyone who has set or unset an entry behind one of the ward's
+// differences, since its live table was drafted.
+pub spec fn has_recent_authors(
+  people: [Person],
+  layers: Layers,
+  ward: Name,
+  live: Release,
+) -> Bool {
+  overrides = layers.wards.get(ward) else return true
+  drafted = live.edit_number_of(ward)
+  every drug: Name {
+    if tables.limits_for(layers.common, overrides, drug) != live.limits_of(ward, drug) {
+      is_accounted_for(overrides.get(drug), drafted, people)
+        and if live.wards.has(ward) and overrides.get(drug)?.limits is none {
+          is_accounted_for(layers.common.get(drug), drafted, people)
+        }
+    }
+  }
+}
+
+spec fn is_accounted_for(entry: Entry?, drafted: Int, people: [Person]) -> Bool {
+  if entry is some(found) and found.edit_number > drafted { is_among(found.author, people) }
+}
+
+// The shared entries of a ward that has no live table are left to `uncovered_authors`.
 pub fn recent_authors(layers: Layers, ward: Name, live: Release) -> List<Person> {
+  claim has_recent_authors(result, layers, ward, live)
+
   var authors = List<Person>()
   overrides = layers.wards.get(ward) else return authors
   drafted = live.edit_number_of(ward)
   for drug, entry in overrides {
+    invariant every name: Name {
+      if not _rest.has(name) and differs(layers.common, overrides, ward, name, live) {
+        is_accounted_for(overrides.get(name), drafted, authors)
+      }
+    }
+
     if entry.edit_number > drafted and differs(layers.common, overrides, ward, drug, live) {
       add_person(edit authors, entry.author)
     }
@@ -20,6 +81,15 @@ pub fn recent_authors(layers: Layers, ward: Name, live: Release) -> List<Person>
 
   if not live.wards.has(ward) { return authors }
   for drug, entry in layers.common {
+    invariant every name: Name {
+      if differs(layers.common, overrides, ward, name, live) {
+        is_accounted_for(overrides.get(name), drafted, authors)
+          and if not _rest.has(name) and layers.inherits(ward, name) {
+            is_accounted_for(layers.common.get(name), drafted, authors)
+          }
+      }
+    }
+
     if entry.edit_number > drafted
         and layers.inherits(ward, drug)
         and differs(layers.common, overrides, ward, drug, live) {
@@ -30,12 +100,46 @@ pub fn recent_authors(layers: Layers, ward: Name, live: Release) -> List<Person>
   authors
 }
 
-// Returns who set or unset the shared entries that an edit brings into a ward, by adding the ward
-// or removing an override. Values that have already been reviewed and released are left out.
-// Without that exception, in time nobody could approve a new ward.
-pub fn uncovered_authors(was: Layers, now: Layers, ward: Name, live: Release) -> List<Person> {
+// Whether these people include everyone who set or unset the shared entries that an edit brings
+// into a ward, by adding the ward or removing an override. Values that have already been reviewed
+// and released are left out. Without that exception, in time nobody could approve a new ward.
+pub spec fn has_uncovered_authors(
+  people: [Person],
+  was: Layers,
+  now: Layers,
+  ward: Name,
+  live: Release,
+) -> Bool {
+  every drug, entry in now.common {
+    if is_uncovered(drug, entry, was, now, ward, live) { is_among(entry.author, people) }
+  }
+}
+
+spec fn is_uncovered(
+  drug: Name,
+  entry: Entry,
+  was: Layers,
+  now: Layers,
+  ward: Name,
+  live: Release,
+) -> Bool {
+  now.inherits(ward, drug)
+    and not was.inherits(ward, drug)
+    and entry.limits != live.limits_of(ward, drug)
+    and not (entry.limits is some(values) and live.has_entry(drug, values))
+}
+
+fn uncovered_authors(was: Layers, now: Layers, ward: Name, live: Release) -> List<Person> {
+  claim has_uncovered_authors(result, was, now, ward, live)
+
   var authors = List<Person>()
   for drug, entry in now.common {
+    invariant every name, done in now.common {
+      if not _rest.has(name) and is_uncovered(name, done, was, now, ward, live) {
+        is_among(done.author, authors)
+      }
+    }
+
     if was.inherits(ward, drug) or not now.inherits(ward, drug) { continue }
     if entry.limits == live.limits_of(ward, drug) { continue }
     if entry.limits is some(values) and live.has_entry(drug, values) { continue }

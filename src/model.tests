@@ -138,6 +138,7 @@ test "edits, approvals and releases match the model" (steps: List<Step>) {
     }
 
     draft.reconcile(live)
+    draft.check_editors(live)
     for index, expected in model.wards {
       ward = "ward-{index}"
       expect values_of(draft.layers.table_of(ward) else panic("it was added"))

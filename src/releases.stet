@@ -34,5 +34,9 @@ pub fn Release.edit_number_of(self, ward: Name) -> Int {
 
 // Returns whether any ward uses exactly these limits for this drug.
 pub fn Release.has_entry(self, drug: Name, limits: Limits) -> Bool {
+  claim if result {
+    any ward, _ in @wards { @limits_of(ward, drug) == limits }
+  }
+
   @wards.any((_, approved) => approved.sheet.rows.get(drug) == limits)
 }

@@ -48,12 +48,16 @@ fn owner_of(folder: io.Folder) -> Int {
 }
 
 pub fn Store.load_draft(self, live: Release) -> Draft {
-  var draft = @read_draft()
-  draft.reconcile(live) catch e {
-    fail problems.damaged("{draft_file} doesn't match the recorded edits of {e.ward}")
-  }
+  claim if succeeds { result.has_every_editor(live) }
 
+  var draft = @read_draft()
+  draft.reconcile(live) catch e { fail mismatched(e.ward) }
+  draft.check_editors(live) catch e { fail mismatched(e.ward) }
   draft
+}
+
+fn mismatched(ward: Str) -> problems.Problem {
+  problems.damaged("{draft_file} doesn't match the recorded edits of {ward}")
 }
 
 fn Store.read_draft(self) -> Draft {
