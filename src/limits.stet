@@ -80,7 +80,38 @@ pub fn Limits.cells(self) -> List<Text> {
   [@unit, dose_text(@hard_min), dose_text(@warn_min), dose_text(@warn_max), dose_text(@hard_max)]
 }
 
-fn dose_text(dose: Dose) -> Text { dose.text().without_trailing_zeros() }
+pub fn dose_text(dose: Dose) -> Text {
+  // The text is the dose's exact value, so no digit is lost and the point is never misplaced.
+  claim if dose.units % 1_000_000 == 0 {
+    result == decimal(dose.units / 1_000_000)
+  } else {
+    any shown in 1..=6 { is_exact_to(result, dose.units, shown) }
+  }
+
+  whole = dose.units / 1_000_000
+  var fraction = dose.units % 1_000_000, places = 6
+  if fraction == 0 { return "{whole}" }
+  while fraction % 10 == 0 {
+    invariant 1 <= places <= 6 and fraction * 10.power(6 - places) == dose.units % 1_000_000
+
+    fraction /= 10
+    places -= 1
+  }
+
+  text = "{whole}.{fraction.zero_pad(places)}"
+  prove is_exact_to(text, dose.units, places)
+  text
+}
+
+// Whether this is a number of millionths, written to so many places with nothing cut off.
+spec fn is_exact_to(text: [u8], millionths: Int, places: Int) -> Bool {
+  last_place = 10.power(6 - places)
+  millionths % last_place == 0
+    and text
+      == decimal(millionths / 1_000_000)
+        + "."
+        + zero_padded(millionths % 1_000_000 / last_place, places)
+}
 
 // Reads a drug's name and then its fields, in the order of `field_names`.
 pub fn parse_row(cells: [Text]) -> Row {

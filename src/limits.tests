@@ -40,3 +40,9 @@ expect parse("zorvex,mg/h,0,1,2,1,000") fails BadRow.cell_count
 test "any limits read back as they were written" (limits: Limits) {
   expect parse("zorvex,{limits.cells().join(",")}").limits == limits
 }
+
+// Saved approvals are of files that were written this way.
+test "a dose is written as the library writes it" (dose: Dose) {
+  rounded = Amount.units(dose.units - dose.units % 10.pow(each(0..=7)))
+  expect dose_text(rounded) == rounded.text().without_trailing_zeros()
+}
