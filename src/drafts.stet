@@ -77,6 +77,15 @@ pub fn Draft.apply(edit self, action: Edit, editor: Person, live: Release) {
     }
   }
 
+  // Each table that it changes is put up for approval, unless it's now the live one.
+  claim if succeeds {
+    every ward: Name {
+      if @layers.wards.has(ward) and not same_table(old @layers, @layers, ward) {
+        @matches_live(ward, live)
+      }
+    }
+  }
+
   // It writes just what was asked, under a number that no earlier edit had.
   claim if succeeds {
     @edit_count == old @edit_count + 1
@@ -107,6 +116,12 @@ pub fn Draft.apply(edit self, action: Edit, editor: Person, live: Release) {
         and names_makers(pending.get(name), @layers, edited, name, live)
     }
 
+    invariant every name: Name {
+      if edited.wards.has(name) and not _rest.has(name) and not same_table(@layers, edited, name) {
+        is_change_for(pending.get(name), edited, name, live)
+      }
+    }
+
     if @change_after(edited, ward, editor, live) is some(change) { pending[ward] = change }
   }
 
@@ -124,6 +139,10 @@ fn Draft.change_after(self, edited: Layers, ward: Name, editor: Person, live: Re
   }
 
   claim if succeeds and result is some(change) { change.proposal.ward == ward }
+  claim if succeeds and edited.wards.has(ward) and not same_table(@layers, edited, ward) {
+    is_change_for(result, edited, ward, live)
+  }
+
   claim if succeeds { keeps_editors(@pending.get(ward), result) }
   claim if succeeds { names_makers(result, @layers, edited, ward, live) }
 
@@ -139,6 +158,7 @@ fn Draft.change_after(self, edited: Layers, ward: Name, editor: Person, live: Re
     return kept
   }
 
+  if live.wards.get(ward) is some(approved) and approved.sheet.rows == now { return none }
   var editors = copy @pending.get(ward)?.proposal.editors else []
   for index, author in authors {
     invariant every added in authors[..index] { is_among(added, editors) }
@@ -154,7 +174,6 @@ fn Draft.change_after(self, edited: Layers, ward: Name, editor: Person, live: Re
 
   contents = Sheet(now).digest
   replaces = live.digest_of(ward)
-  if replaces == contents { return none }
   Change(Proposal { ward, edit_number: @edit_count + 1, replaces, contents, editors })
 }
 
@@ -251,10 +270,13 @@ pub data Mismatch { ward: Name }
 // Whether a ward's table is the one that its change puts in place of the live one, or if it has no
 // change, the live one. A ward that isn't in the draft can have neither.
 spec fn Draft.matches_live(self, ward: Name, live: Release) -> Bool {
-  overrides =
-    @layers.wards.get(ward) else return not @pending.has(ward) and not live.wards.has(ward)
-  rows = tables.effective(@layers.common, overrides)
-  change = @pending.get(ward) else return live.wards.get(ward)?.sheet.rows == rows
+  is_change_for(@pending.get(ward), @layers, ward, live)
+}
+
+spec fn is_change_for(pending: Change?, entries: Layers, ward: Name, live: Release) -> Bool {
+  overrides = entries.wards.get(ward) else return pending is none and not live.wards.has(ward)
+  rows = tables.effective(entries.common, overrides)
+  change = pending else return live.wards.get(ward)?.sheet.rows == rows
   change.proposal.replaces == live.digest_of(ward)
     and change.proposal.contents == Sheet(rows).digest
 }

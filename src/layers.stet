@@ -31,6 +31,8 @@ pub fn Layers.table_of(self, ward: Name) -> Table? {
 
 // Returns whether there's such a ward, and it has no limits of its own for the drug.
 pub fn Layers.inherits(self, ward: Name, drug: Name) -> Bool {
+  claim result == (@wards.has(ward) and @entry(:ward(ward), drug)?.limits is none)
+
   @wards.get(ward) is some(overrides) and overrides.get(drug)?.limits is none
 }
 

@@ -20,23 +20,33 @@ pub fn Release.put(edit self, take approved: Approved) {
   @wards[ward] = approved
 }
 
-pub fn Release.digest_of(self, ward: Name) -> Digest? { @wards.get(ward)?.sheet.digest }
+pub fn Release.digest_of(self, ward: Name) -> Digest? {
+  claim if @wards.has(ward) {
+    result == @wards[ward].change.proposal.contents
+  } else {
+    result is none
+  }
+
+  @wards.get(ward)?.sheet.digest
+}
 
 pub fn Release.limits_of(self, ward: Name, drug: Name) -> Limits? {
+  claim if @wards.has(ward) { result == @wards[ward].sheet.rows.get(drug) } else { result is none }
+
   approved = try @wards.get(ward)
   approved.sheet.rows.get(drug)
 }
 
 // Returns the number of the edit that drafted a ward's table, or 0 if it has none.
 pub fn Release.edit_number_of(self, ward: Name) -> Int {
+  claim result == if @wards.has(ward) { @wards[ward].change.proposal.edit_number } else { 0 }
+
   @wards.get(ward)?.change.proposal.edit_number else 0
 }
 
 // Returns whether any ward uses exactly these limits for this drug.
 pub fn Release.has_entry(self, drug: Name, limits: Limits) -> Bool {
-  claim if result {
-    any ward, _ in @wards { @limits_of(ward, drug) == limits }
-  }
+  claim result == any ward, _ in @wards { @limits_of(ward, drug) == limits }
 
   @wards.any((_, approved) => approved.sheet.rows.get(drug) == limits)
 }

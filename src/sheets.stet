@@ -14,7 +14,7 @@ pub fn digest_of(text: Str) -> Digest { codec.hex(sha256.sha256(text)) }
 // A table with its file and that file's hash. Equal tables have the same file, and different
 // tables have different ones, so the hash stands for the table's exact values.
 pub type Sheet { pub readonly rows: Table, pub readonly text: Text, pub readonly digest: Digest }
-  claim if to_csv(@rows) returns file { @text == file }
+  claim @text == to_csv(@rows)
   claim @digest == codec.hex(sha256.sha256(@text))
 
 pub fn Sheet.new(take rows: Table) -> Sheet {
