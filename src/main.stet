@@ -3,10 +3,41 @@ import cli
 import io
 import settings
 import system
+import ./caller
 import ./commands
+import ./drafts
 import ./layers { Scope }
 import ./limits { Name }
 import ./problems { Problem }
+import ./publishing
+import ./store
+
+// No command publishes anything but the release that the draft's rules chose.
+claim before publishing.publish(_, release, _, _) {
+  last drafts.Draft.next_release returned some(next) and identical(next, release)
+}
+
+// Nor does any save a draft without an edit or an approval that those rules accepted.
+claim before store.Store.save_draft(_, _) {
+  drafts.Draft.apply returned _ or drafts.Draft.approve returned _
+}
+
+claim never uses files except [
+  files.read,
+  store.open_to_read,
+  store.open_to_edit,
+  store.Store.save_draft,
+  publishing.publish,
+]
+
+// Edits and approvals are only made in the name of the person whom sudo reported.
+claim before drafts.Draft.apply(_, _, editor, _) {
+  last caller.identify returned person and person == editor
+}
+
+claim before drafts.Draft.approve(_, _, approver, _, _) {
+  last caller.identify returned person and person == approver
+}
 
 // Edits, reviews and releases infusion pump limits. PLACE is a ward, or the word shared.
 type Command =

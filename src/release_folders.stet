@@ -13,6 +13,13 @@ Evidence is Json { is_saved = true }
 
 // Fills an empty folder. Nothing is durable until the caller syncs it.
 pub fn write(folder: io.Folder, release: Release, person: Person, now: Moment) {
+  // A ward's file only ever gets the text of that ward's approved table.
+  claim before write_file(_, name, text) {
+    name == evidence_file or any ward, approved in release.wards {
+      name == "{ward}.csv" and text == approved.sheet.text
+    }
+  }
+
   var wards = List<Change>()
   for ward in release.wards.keys().sorted() {
     write_file(folder, "{ward}.csv", release.wards[ward].sheet.text)
@@ -24,12 +31,26 @@ pub fn write(folder: io.Folder, release: Release, person: Person, now: Moment) {
 }
 
 fn write_file(folder: io.Folder, name: Str, text: Str) {
+  claim before io.Folder.create_new(_, path, _, _, _) { path == name }
+  claim before io.File.add(_, bytes) { bytes == text }
+
   folder.create_new(name, replacing: none, mode: 0o444).add(text)
+}
+
+spec fn was_read(name: [u8], text: [u8]) -> Bool {
+  any io.Folder.read(_, path, _) returned bytes { path == name and bytes == text }
 }
 
 // Fails unless the folder has just the tables that its evidence lists, byte for byte as they were
 // approved.
 pub fn load(folder: io.Folder, number: Size) -> Release {
+  // Each ward's file was read, and held just the text whose hash was approved.
+  claim if succeeds {
+    every ward, approved in result.wards { was_read("{ward}.csv", approved.sheet.text) }
+  }
+
+  claim if succeeds { result.number == number }
+
   evidence = json.decode_saved<Evidence>(folder.read(evidence_file)) catch json.Error(e) {
     fail damage(number, "{evidence_file}: {e}")
   }
@@ -37,6 +58,9 @@ pub fn load(folder: io.Folder, number: Size) -> Release {
   if evidence.release != number { fail damage(number, "it has another release's evidence") }
   var release = Release(number)
   for change in evidence.wards {
+    invariant release.number == number
+    invariant every ward, done in release.wards { was_read("{ward}.csv", done.sheet.text) }
+
     name = "{change.proposal.ward}.csv"
     if release.wards.has(change.proposal.ward) { fail damage(number, "{name} has two records") }
     sheet = exact_sheet(folder.read(name)) else fail damage(number, "{name} was altered")
@@ -55,6 +79,8 @@ pub fn load(folder: io.Folder, number: Size) -> Release {
 
 // Returns none unless these are the very bytes that some table is published as.
 fn exact_sheet(bytes: [u8]) -> Sheet? {
+  claim if result is some(exact) { exact.text == bytes }
+
   text = try bytes.utf8()
   sheet = Sheet(sheets.from_csv(text) catch _ { return none })
   if sheet.text == text { sheet } else { none }
