@@ -5,6 +5,10 @@ import server/scenarios {
   CommandResult, check_all_or_nothing, check_concurrent, main_host, power_loss, read_file,
   run_command, write_file,
 }
+import ./changes { Person }
+import ./layers { Edit }
+import ./model { Pharmacy, Step, View }
+import ./sheets
 
 // What sudo tells the program.
 const ann = "SUDO_UID=1001 SUDO_USER=ann"
@@ -24,21 +28,25 @@ fn problem(exit_code: Int, message: Str) -> CommandResult {
   CommandResult { exit_code, stderr: "pump-limits: {message}\n" }
 }
 
-// Ann has drafted two wards. icu inherits zorvex, and nicu overrides it.
-fn with_draft(scene: fn()) {
+fn with_empty_store(scene: fn()) {
   scenarios.run(
     main,
     autostart: false,
     settings: ["PUMP_LIMITS_STORE=store"],
     files: [("store/.keep", "")],
-    () => {
-      _ = ok("{ann} import shared", "{header}zorvex,mg/h,1,2,8,10\nambrel,mL/h,0,5,50,100\n")
-      _ = ok("{ann} add-ward icu")
-      _ = ok("{ann} add-ward nicu")
-      _ = ok("{ann} set nicu zorvex mg/h 0.1 0.2 0.8 1")
-      scene()
-    },
+    scene,
   )
+}
+
+// Ann has drafted two wards. icu inherits zorvex, and nicu overrides it.
+fn with_draft(scene: fn()) {
+  with_empty_store(() => {
+    _ = ok("{ann} import shared", "{header}zorvex,mg/h,1,2,8,10\nambrel,mL/h,0,5,50,100\n")
+    _ = ok("{ann} add-ward icu")
+    _ = ok("{ann} add-ward nicu")
+    _ = ok("{ann} set nicu zorvex mg/h 0.1 0.2 0.8 1")
+    scene()
+  })
 }
 
 test "a ward's table has its overrides in place of the shared entries" with scenarios {
@@ -307,4 +315,81 @@ test "a draft that has lost an editor, or is older than the live release, is ref
         == problem(3, "the store is damaged: draft.json doesn't match the recorded edits of icu")
     }
   })
+}
+
+// The real commands, which keep nothing between them but the saved files.
+type Commands {}
+
+Commands is Pharmacy {
+  fn apply(edit self, editor: Person, action: Edit) -> Bool {
+    match action {
+      :add_ward(ward) => is_accepted(editor, "add-ward {ward}")
+      :remove_ward(ward) => is_accepted(editor, "remove-ward {ward}")
+      :unset(scope, drug) => is_accepted(editor, "unset {place_of(scope)} {drug}")
+      :put(scope, rows) => if rows.keys() is [drug] {
+        is_accepted(editor, "set {place_of(scope)} {drug} {rows[drug].cells().join(" ")}")
+      } else {
+        is_accepted(editor, "import {place_of(scope)}", sheets.to_csv(rows))
+      }
+    }
+  }
+
+  fn approve(edit self, approver: Person, ward: Str, code: Str) -> Bool {
+    is_accepted(approver, "approve {ward} {code}")
+  }
+
+  fn release(edit self) { _ = ok("{ann} release") }
+
+  fn view(self, ward: Str) -> View {
+    shown = run_command("show {ward}")
+    if shown == problem(1, "there's no ward called {ward}") {
+      return View { live: live_table(ward) }
+    }
+
+    review = ok("review {ward}")
+    var changed_drugs = List<Text>()
+    for line in review.lines() {
+      if line.words().list() is ["added" | "changed" | "removed", drug] { changed_drugs.push(drug) }
+    }
+
+    View {
+      drafted: shown.stdout,
+      live: live_table(ward),
+      changed_drugs,
+      editors: names_after("edited by ", review),
+      approvers: names_after("approved by ", review),
+    }
+  }
+
+  fn code(self, ward: Str) -> Text? {
+    (_, code) = run_command("review {ward}").stdout.cut_text("To approve: approve {ward} ")
+    (try code).trim()
+  }
+}
+
+fn place_of(scope: Scope) -> Text {
+  if scope is :ward(ward) { ward } else { "shared" }
+}
+
+// A command that isn't accepted has to be refused by a rule, and to leave the draft as it was.
+fn is_accepted(person: Person, command: Str, input: Str = "") -> Bool {
+  before = read_file("store/draft.json")
+  ran = run_command("SUDO_UID={person.uid} SUDO_USER={person.name} {command}", input: input)
+  if ran.exit_code == 0 { return true }
+  expect ran.exit_code == 1 and read_file("store/draft.json") == before
+  false
+}
+
+fn names_after(label: Str, review: Str) -> Set<Text> {
+  (_, some(rest)) = review.cut_text(label) else return Set()
+  Set.of(rest.cut(')').0.cut(';').0.split(',').map(name => Text(name.trim())))
+}
+
+type Steps = List<Step> where it.size <= 16
+
+test "the commands and their saved files match the model" (is_released: Bool, steps: Steps)
+    with scenarios {
+  set_time_limit(120s)
+  start = if is_released { copy model.first_release } else { [] }
+  with_empty_store(() => model.compare(Commands {}, start + steps))
 }

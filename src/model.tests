@@ -1,39 +1,50 @@
 // Compares the rules with a plain model, which is written from the spec and NOTES.md. It keeps a
-// table as one number for each drug, and it has no hashes or codes.
+// table as one number for each drug, and it has no hashes. main.tests runs the real commands
+// against it too.
 import ./changes { Person }
 import ./drafts { Draft }
 import ./layers { Edit, Scope }
 import ./releases { Release }
-import ./samples { noon, table_of }
+import ./samples { noon, up_to }
 import ./sheets { Table }
+import ./tables
 
 type Who = Int where 0 <= it <= 4
-type Ward = Int where 0 <= it <= 1
+type Ward = Int where 0 <= it <= 2
 type Drug = Int where 0 <= it <= 1
+type Limit = Int where 1 <= it <= 2
 type Value = Int where 0 <= it <= 2  // 0 stands for no entry
 
 // An edit with no ward is of the shared entries.
-type Step =
+pub type Step =
   | write(Who, Ward?, Drug, Value)
+  | write_both(Who, Ward?, Limit, Limit)
+  | add_ward(Who, Ward)
+  | remove_ward(Who, Ward)
   | approve(Who, Ward)
   | approve_by_two(Who, Ward)
+  | quote(Who, Ward, choice: u8)  // approves with any code that any ward has had
   | release
+
+// Stands for a code: a ward, and the time when its table last changed.
+type Version = (Int, Int)
 
 data Cell { value: Int = 0, author: Int = 0, written_at: Int = 0 }
 
 data ModelWard {
+  exists: Bool = false,
   own: List<Cell> = [Cell {}, Cell {}],
   live: List<Int>? = none,
   changed_at: Int = 0,
   live_changed_at: Int = 0,
-  editors: Set<Int> = Set.of([0]),
+  editors: Set<Int> = Set(),
   approvers: Set<Int> = Set(),
 }
 
 data Model {
   time: Int = 0,
   common: List<Cell> = [Cell {}, Cell {}],
-  wards: List<ModelWard> = [ModelWard {}, ModelWard {}],
+  wards: List<ModelWard> = [ModelWard {}, ModelWard {}, ModelWard {}],
 }
 
 fn Model.cell(self, ward: Int, drug: Int) -> Cell {
@@ -43,24 +54,49 @@ fn Model.cell(self, ward: Int, drug: Int) -> Cell {
 
 fn Model.values(self, ward: Int) -> List<Int> { [@cell(ward, 0).value, @cell(ward, 1).value] }
 
-fn Model.write(edit self, who: Int, place: Int?, drug: Int, value: Int) {
+// Each of the model's commands returns whether it was accepted.
+fn Model.write(edit self, who: Int, place: Int?, values: [(Int, Int)]) -> Bool {
+  if place is some(ward) and not @wards[ward].exists { return false }
   before = copy self
-  @time += 1
   edit cells = if place is some(ward) { @wards[ward].own } else { @common }
-  if cells[drug].value != value { cells[drug] = Cell { value, author: who, written_at: @time } }
-  for ward in 0..2 {
-    if @values(ward) != before.values(ward) {
+  for (drug, value) in values {
+    if value == 0 and cells[drug].value == 0 { return false }
+    if cells[drug].value != value { cells[drug] = Cell { value, author: who, written_at: @time } }
+  }
+
+  @finish_edit(who, before)
+}
+
+fn Model.add_ward(edit self, who: Int, ward: Int) -> Bool {
+  if @wards[ward].exists { return false }
+  before = copy self
+  @wards[ward].exists = true
+  @finish_edit(who, before)
+}
+
+fn Model.remove_ward(edit self, ward: Int) -> Bool {
+  if not @wards[ward].exists or @wards[ward].live is not none { return false }
+  @wards[ward] = ModelWard {}
+  true
+}
+
+fn Model.finish_edit(edit self, who: Int, before: Model) -> Bool {
+  for ward in 0..@wards.size {
+    if not @wards[ward].exists { continue }
+    if not before.wards[ward].exists or @values(ward) != before.values(ward) {
       @wards[ward].changed_at = @time
       @wards[ward].approvers = Set()
       @wards[ward].editors.add(who)
     }
 
-    authors = @authors(ward, drug, before)
+    authors = @authors(ward, 0, before) + @authors(ward, 1, before)
     @wards[ward].editors.extend(authors)
-    if @wards[ward].live == @values(ward) { @wards[ward].editors = Set() }
+    if not @is_pending(ward) { @wards[ward].editors = Set() }
   }
 
-  if @wards.any(ward => ward.editors.has_any(ward.approvers)) { self = before }
+  is_fair = not @wards.any(ward => ward.editors.has_any(ward.approvers))
+  if not is_fair { self = before }
+  is_fair
 }
 
 // Those who are editors for having written one of a drug's two cells.
@@ -73,83 +109,208 @@ fn Model.authors(self, index: Int, drug: Int, before: Model) -> List<Int> {
   if own.value > 0 or common.written_at == 0 { return authors }
 
   is_recent = ward.live is not none and common.written_at > ward.live_changed_at
-  is_uncovered = before.wards[index].own[drug].value > 0
+  is_uncovered = not before.wards[index].exists or before.wards[index].own[drug].value > 0
   is_released = common.value > 0
     and @wards.any(other => other.live is some(live) and live[drug] == common.value)
   if is_recent or (is_uncovered and not is_released) { authors.push(common.author) }
   authors
 }
 
-fn Model.approve(edit self, who: Int, ward: Int) {
-  if @wards[ward].live == @values(ward) or @wards[ward].editors.has(who) { return }
+fn Model.is_pending(self, ward: Int) -> Bool {
+  @wards[ward].exists and @wards[ward].live != @values(ward)
+}
+
+fn Model.version(self, ward: Int) -> Version { (ward, @wards[ward].changed_at) }
+
+fn Model.approve(edit self, who: Int, ward: Int, quoted: Version) -> Bool {
+  if not @is_pending(ward) or quoted != @version(ward) { return false }
+  if @wards[ward].editors.has(who) or @wards[ward].approvers.has(who) { return false }
   @wards[ward].approvers.add(who)
+  true
 }
 
 fn Model.release(edit self) {
-  for ward in 0..2 {
-    if @wards[ward].approvers.size < 2 { continue }
-    @wards[ward] = ModelWard {
-      own: @wards[ward].own,
-      live: @values(ward),
-      live_changed_at: @wards[ward].changed_at,
-      editors: Set(),
+  for index, ward in copy @wards {
+    if ward.approvers.size < 2 { continue }
+    @wards[index] = ModelWard {
+      exists: true,
+      own: ward.own,
+      live: @values(index),
+      live_changed_at: ward.changed_at,
     }
   }
 }
 
-fn person(who: Int) -> Person { Person { uid: who, name: "person-{who}" } }
-
-fn values_of(rows: Table) -> List<Int> {
-  List.filled_by(2, drug => (rows.get("drug-{drug}")?.hard_max else 0).units / 1_000_000)
+// What can be seen of a ward. Its tables are in CSV.
+pub data View {
+  drafted: Text? = none,
+  live: Text? = none,
+  changed_drugs: List<Text> = [],
+  editors: Set<Text> = Set(),
+  approvers: Set<Text> = Set(),
 }
 
-fn approve(edit draft: Draft, edit model: Model, who: Int, ward: Int) {
-  code = draft.pending.get("ward-{ward}")?.proposal.code() else ""
-  draft.approve("ward-{ward}", person(who), code, noon) catch _ {}  // The approvers are compared.
-  model.approve(who, ward)
+fn Model.view(self, index: Int) -> View {
+  ward = @wards[index]
+  if not ward.exists { return View {} }
+  (was, now) = (ward.live else [0, 0], @values(index))
+  View {
+    drafted: csv_of(now),
+    live: ward.live.map(values => csv_of(values)),
+    changed_drugs: [0, 1].filter(drug => was[drug] != now[drug]).map(drug => "drug-{drug}"),
+    editors: Set.of(ward.editors.map(who => person(who).name)),
+    approvers: Set.of(ward.approvers.map(who => person(who).name)),
+  }
 }
+
+fn csv_of(values: [Int]) -> Text {
+  var text = "drug,unit,hard_min,warn_min,warn_max,hard_max\n"
+  for drug, value in values {
+    if value > 0 { text.add("drug-{drug},mg/h,0,0,0,{value}\n") }
+  }
+
+  text
+}
+
+fn person(who: Int) -> Person { Person { uid: 1000 + who, name: "person-{who}" } }
+
+// What the model is compared with. A command returns whether it was accepted.
+pub trait Pharmacy {
+  apply(edit self, editor: Person, action: Edit) -> Bool
+  approve(edit self, approver: Person, ward: Str, code: Str) -> Bool
+  release(edit self)
+  view(self, ward: Str) -> View
+  code(self, ward: Str) -> Text?
+}
+
+pub fn compare<P: Pharmacy>(take pharmacy: P, steps: [Step]) {
+  var model = Model {}, codes = Map<Version, Text>()
+  var all_steps: List<Step> = [:add_ward(0, 0), :add_ward(0, 1)]
+  all_steps.extend(steps)
+  for step in all_steps {
+    model.time += 1
+    take_step(edit pharmacy, edit model, codes, step)
+    for ward in 0..model.wards.size {
+      expect pharmacy.view("ward-{ward}") == model.view(ward)
+      code = pharmacy.code("ward-{ward}")
+      expect (code is not none) == model.is_pending(ward)
+      if code is some(current) {
+        expect codes.get_or_insert(model.version(ward), current) == current
+      }
+    }
+  }
+}
+
+fn take_step<P: Pharmacy>(
+  edit pharmacy: P,
+  edit model: Model,
+  codes: Map<Version, Text>,
+  step: Step,
+) {
+  match step {
+    :write(who, place, drug, value) => expect pharmacy.apply(
+      person(who),
+      edit_of(place, [(drug, value)]),
+    ) == model.write(who, place, [(drug, value)])
+    :write_both(who, place, first, second) => {
+      values: List<(Int, Int)> = [(1, second), (0, first)]
+      expect pharmacy.apply(person(who), edit_of(place, values)) == model.write(who, place, values)
+    }
+    :add_ward(who, ward) =>
+      expect pharmacy.apply(person(who), :add_ward("ward-{ward}")) == model.add_ward(who, ward)
+    :remove_ward(who, ward) =>
+      expect pharmacy.apply(person(who), :remove_ward("ward-{ward}")) == model.remove_ward(ward)
+    :approve(who, ward) | :quote(who, ward, _) => {
+      version = if step is :quote(_, _, choice) {
+        codes.keys()[Int(choice) % codes.size]
+      } else {
+        model.version(ward)
+      }
+
+      expect pharmacy.approve(person(who), "ward-{ward}", codes.get(version) else "none")
+        == model.approve(who, ward, version)
+    }
+    :approve_by_two(who, ward) => for next in 0..2 {
+      take_step(edit pharmacy, edit model, codes, :approve((who + next) % 5, ward))
+    }
+    :release => {
+      pharmacy.release()
+      model.release()
+    }
+  }
+}
+
+fn edit_of(place: Int?, values: [(Int, Int)]) -> Edit {
+  scope: Scope = if place is some(ward) { :ward("ward-{ward}") } else { :common }
+  if values is [(drug, 0)] { return :unset(scope, "drug-{drug}") }
+  var rows: Table = Map()
+  for (drug, value) in values { rows["drug-{drug}"] = up_to(value) }
+  :put(scope, rows)
+}
+
+// The rules with no files, which is quick enough for long runs.
+type InMemory { draft: Draft, live: Release }
+
+InMemory is Pharmacy {
+  fn apply(edit self, editor: Person, action: Edit) -> Bool {
+    @draft.apply(action, editor, @live) catch _ { return false }
+    @reload()
+    true
+  }
+
+  fn approve(edit self, approver: Person, ward: Str, code: Str) -> Bool {
+    @draft.approve(ward, approver, code, noon) catch _ { return false }
+    @reload()
+    true
+  }
+
+  fn release(edit self) {
+    if @draft.next_release(@live) is some(next) { @live = next }
+    @reload()
+  }
+
+  fn view(self, ward: Str) -> View {
+    rows = @draft.layers.table_of(ward) else return View {}
+    sheet = @live.wards.get(ward)?.sheet
+    change = @draft.pending.get(ward)
+    View {
+      drafted: sheets.to_csv(rows),
+      live: sheet?.text,
+      changed_drugs: tables.differences(sheet?.rows else Map(), rows)
+        .map(found => Text(found.drug)),
+      editors: Set.of((change?.proposal.editors else []).map(editor => editor.name)),
+      approvers: Set.of((change?.approvals else []).map(approval => approval.person.name)),
+    }
+  }
+
+  fn code(self, ward: Str) -> Text? { @draft.pending.get(ward)?.proposal.code() }
+}
+
+fn InMemory.reload(edit self) {
+  expect @draft.reconcile(@live) succeeds
+  expect @draft.check_editors(@live) succeeds
+}
+
+// Random steps seldom get as far as a release, so some runs start after one.
+pub const first_release: List<Step> = [
+  :write_both(0, none, 1, 1),
+  :write(1, 1, 0, 2),
+  :approve_by_two(2, 0),
+  :approve_by_two(2, 1),
+  :release,
+]
 
 test "edits, approvals and releases match the model" (steps: List<Step>) {
-  var model = Model {}, draft = Draft(), live = Release.none_yet()
-  for ward in 0..2 { draft.apply(:add_ward("ward-{ward}"), person(0), live) }
-  for step in steps {
-    match step {
-      :write(who, place, drug, value) => {
-        scope: Scope = if place is some(ward) { :ward("ward-{ward}") } else { :common }
-        name = "drug-{drug}"
-        action: Edit = if value == 0 {
-          :unset(scope, name)
-        } else {
-          :put(scope, table_of(name, value))
-        }
+  compare(InMemory { draft: Draft(), live: Release.none_yet() }, steps)
+}
 
-        draft.apply(action, person(who), live) catch :no_such_entry(_)
-          | :approver_would_be_editor(_, _) {}
-        model.write(who, place, drug, value)
-      }
-      :approve(who, ward) => approve(edit draft, edit model, who, ward)
-      :approve_by_two(who, ward) => for next in 0..2 {
-        approve(edit draft, edit model, (who + next) % 5, ward)
-      }
-      :release => {
-        if draft.next_release(live) is some(next) { live = next }
-        model.release()
-      }
-    }
-
-    draft.reconcile(live)
-    draft.check_editors(live)
-    for index, expected in model.wards {
-      ward = "ward-{index}"
-      expect values_of(draft.layers.table_of(ward) else panic("it was added"))
-        == model.values(index)
-      expect live.wards.get(ward).map(approved => values_of(approved.sheet.rows)) == expected.live
-      if draft.pending.get(ward) is some(change) {
-        expect Set.of(change.proposal.editors.map(editor => editor.uid)) == expected.editors
-        expect Set.of(change.approvals.map(approval => approval.person.uid)) == expected.approvers
-      } else {
-        expect expected.live == model.values(index)
-      }
-    }
+test "they match it over many releases" (rounds: List<List<Step>>) {
+  var steps = copy first_release
+  for index, round in rounds {
+    steps.extend(round)
+    for who in 0..=4 { steps.push(:approve(who, index % 3)) }
+    steps.push(:release)
   }
+
+  compare(InMemory { draft: Draft(), live: Release.none_yet() }, steps)
 }
