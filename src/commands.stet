@@ -6,7 +6,7 @@ import ./layers { BadEdit, Edit, Scope }
 import ./limits { Name }
 import ./problems
 import ./reports
-import ./sheets
+import ./sheets { Sheet }
 import ./store
 import ./tables
 import ./drafts
@@ -62,6 +62,17 @@ pub fn status(path: Path) -> Text {
 }
 
 pub fn review(path: Path, ward: Name) -> Text {
+  // The tables that are compared are the very two that the code stands for, the right way round.
+  claim before reports.review(shown, was, now) {
+    shown.proposal.ward == ward
+      and shown.proposal.contents == Sheet(now).digest
+      and if shown.proposal.replaces is some(digest) {
+        if Sheet(was) returns sheet { sheet.digest == digest }
+      } else {
+        was.is_empty()
+      }
+  }
+
   opened = store.open_to_read(path)
   live = opened.load_live()
   draft = opened.load_draft(live)

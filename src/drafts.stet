@@ -269,7 +269,7 @@ pub data Mismatch { ward: Name }
 
 // Whether a ward's table is the one that its change puts in place of the live one, or if it has no
 // change, the live one. A ward that isn't in the draft can have neither.
-spec fn Draft.matches_live(self, ward: Name, live: Release) -> Bool {
+pub spec fn Draft.matches_live(self, ward: Name, live: Release) -> Bool {
   is_change_for(@pending.get(ward), @layers, ward, live)
 }
 

@@ -226,6 +226,25 @@ test "a release publishes approved tables, and other wards keep theirs" with sce
   })
 }
 
+test "a review shows the change from the live table to the draft's" with scenarios {
+  with_second_release_ready(() => {
+    expect ok("review nicu") == """
+      nicu: needs 1 more approval (edited by ann; approved by bob)
+
+      changed ambrel
+        unit      mL/h
+        hard_min  0
+        warn_min  5
+        warn_max  50 -> 60
+        hard_max  100
+
+      1 other entry is unchanged.
+      To approve: {approval_of("nicu")}
+
+      """
+  })
+}
+
 test "a new ward isn't published until it's approved" with scenarios {
   with_draft(() => {
     expect ok("verify") == "Nothing is live yet.\n"

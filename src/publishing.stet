@@ -49,6 +49,10 @@ pub fn publish(top: io.Folder, release: Release, person: Person, now: Moment) {
     io.Folder.sync_tree returned _ and release_folders.load returned _
   }
 
+  // `next` is synced before its folder is made, or a power cut could leave the folder without it.
+  claim before io.Folder.make_folders(_, _, _) { io.Folder.sync returned _ }
+  claim before file_details.make_symlink_below(_, _, _) { not io.Folder.sync called }
+
   claim if succeeds { io.Folder.rename returned _ }
 
   name = folder_name(release.number)

@@ -5,6 +5,7 @@ import json
 import unix { Process, ProcessControl }
 import ./changes { Person }
 import ./drafts { Draft }
+import ./limits { Name }
 import ./problems
 import ./publishing
 import ./releases { Release }
@@ -49,6 +50,9 @@ fn owner_of(folder: io.Folder) -> Int {
 
 pub fn Store.load_draft(self, live: Release) -> Draft {
   claim if succeeds { result.has_every_editor(live) }
+  claim if succeeds {
+    every ward: Name { result.matches_live(ward, live) }
+  }
 
   var draft = @read_draft()
   draft.reconcile(live) catch e { fail mismatched(e.ward) }
