@@ -98,6 +98,17 @@ test "only a person who came through sudo may write" with scenarios {
   })
 }
 
+test "a store that others may write is neither read nor edited" with scenarios {
+  with_draft(() => {
+    mode = each(0o775, 0o757)
+    main_host().run_function(() => file_details.chmod("store", mode))
+    for command in ["verify", "{ann} add-ward er"] {
+      expect run_command(command)
+        == problem(1, "the store's folder must be writable only by its owner")
+    }
+  })
+}
+
 test "a draft that was edited by hand is refused" with scenarios {
   with_draft(() => {
     saved = read_file("store/draft.json") else panic("it was saved")
@@ -226,6 +237,16 @@ test "a release publishes approved tables, and other wards keep theirs" with sce
   })
 }
 
+test "verify gives the hash of each live file" with scenarios {
+  with_second_release_ready(() => {
+    for ward in ["icu", "nicu"] {
+      digest = sheets.digest_of(live_table(ward) else panic("it was released"))
+      expect ok("verify")
+        .contains("\n{ward}: sha256 {digest} (edited by ann; approved by bob, cy)\n")
+    }
+  })
+}
+
 test "a review shows the change from the live table to the draft's" with scenarios {
   with_second_release_ready(() => {
     expect ok("review nicu") == """
@@ -268,6 +289,23 @@ test "a live link that was moved back or removed doesn't cost a release" with sc
     ran = run_command("{ann} release")
     expect ran.exit_code == 3 and ran.stderr.contains("was published, but live doesn't point to it")
     expect read_file("store/releases/000002/icu.csv") is not none
+  })
+}
+
+test "a live link to anything but a release's own folder is refused" with scenarios {
+  with_second_release_ready(() => {
+    main_host().run_function(() => {
+      top = io.Folder.open_to_edit("store")
+      top.remove("live")
+      file_details.make_symlink_below(
+        top,
+        "live",
+        each("releases/1", "releases/000000", "other/000001"),
+      )
+    })
+
+    expect run_command("verify")
+      == problem(3, "the store is damaged: live doesn't point to a release")
   })
 }
 

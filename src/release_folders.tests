@@ -103,3 +103,9 @@ test "a missing file is found" {
   folder.remove(each("icu.csv", "evidence.json"))
   expect load(folder, 7) fails io.Error { reason: :missing, .. }
 }
+
+test "a stray file is found" {
+  folder = written()
+  folder.save("icu.CSV", "")
+  expect damage_in(folder).contains("icu.CSV has no evidence")
+}

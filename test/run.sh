@@ -31,6 +31,7 @@ approve_by_two icu
 (umask 077 && as ann release)
 test "$(stat -Lc %a store/releases store/live store/live/* | xargs)" = '755 755 444 444'
 check_hashes
+grep -A 1 '"released_by"' store/live/evidence.json | grep -q '"uid": 61001'
 
 # Edits that run at once are all kept.
 for number in 1 2 3 4 5 6 7 8; do as ann set icu drug-$number mg/h 0 0 1 1 > /dev/null & done
