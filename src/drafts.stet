@@ -57,6 +57,10 @@ spec fn keeps_editors(was: Change?, now: Change?) -> Bool {
   }
 }
 
+spec fn has_approved(person: Person, change: Change?) -> Bool {
+  change is some(found) and any approval in found.approvals { approval.person.uid == person.uid }
+}
+
 pub fn Draft.apply(edit self, action: Edit, editor: Person, live: Release) {
   // An edit voids the approvals of every ward whose table it changes, and of no other ward.
   claim if succeeds {
@@ -94,6 +98,15 @@ pub fn Draft.apply(edit self, action: Edit, editor: Person, live: Release) {
 
   claim if fails { identical(self, old self) }
   claim if action is :remove_ward(ward) and live.wards.has(ward) { fails }
+
+  // An edit that names the right things is only refused to protect a live table or an approval.
+  claim if fails reason {
+    match reason {
+      :ward_is_live(ward) => action == :remove_ward(ward) and live.wards.has(ward)
+      :approver_would_be_editor(ward, person) => has_approved(person, @pending.get(ward))
+      else => not @layers.allows(action)
+    }
+  }
 
   if action is :remove_ward(ward) and live.wards.has(ward) { fail BadEdit.ward_is_live(ward) }
   var edited = copy @layers
@@ -141,6 +154,13 @@ fn Draft.change_after(self, edited: Layers, ward: Name, editor: Person, live: Re
   claim if succeeds and result is some(change) { change.proposal.ward == ward }
   claim if succeeds and edited.wards.has(ward) and not same_table(@layers, edited, ward) {
     is_change_for(result, edited, ward, live)
+  }
+
+  claim if fails reason {
+    reason is :approver_would_be_editor(named, person)
+      and named == ward
+      and same_table(@layers, edited, ward)
+      and has_approved(person, @pending.get(ward))
   }
 
   claim if succeeds { keeps_editors(@pending.get(ward), result) }
