@@ -62,6 +62,10 @@ pub fn Change.add_editors(edit self, people: [Person]) {
     every person in people { is_among(person, @proposal.editors) }
   }
 
+  claim if fails found {
+    any approval in old @approvals { approval.person.uid == found.person.uid }
+  }
+
   for person in people {
     if @approvals.any(approval => approval.person.uid == person.uid) { fail HasApproved { person } }
     add_person(edit @proposal.editors, person)
@@ -115,6 +119,11 @@ claim every approved: Approved {
         }
     }
   }
+} by {
+  // The first two approvals will do.
+  prove approved.change.approvals[0].person.uid != approved.change.approvals[1].person.uid
+  prove approved.change.approvals[0].contents == approved.sheet.digest
+  prove approved.change.approvals[1].contents == approved.sheet.digest
 }
 
 pub fn Approved.of(take sheet: Sheet, take change: Change) -> Approved? {
