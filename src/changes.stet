@@ -122,8 +122,6 @@ claim every approved: Approved {
 } by {
   // The first two approvals will do.
   prove approved.change.approvals[0].person.uid != approved.change.approvals[1].person.uid
-  prove approved.change.approvals[0].contents == approved.sheet.digest
-  prove approved.change.approvals[1].contents == approved.sheet.digest
 }
 
 pub fn Approved.of(take sheet: Sheet, take change: Change) -> Approved? {

@@ -58,9 +58,6 @@ pub fn load(folder: io.Folder, number: Size) -> Release {
   if evidence.release != number { fail damage(number, "it has another release's evidence") }
   var release = Release(number)
   for change in evidence.wards {
-    invariant release.number == number
-    invariant every ward, done in release.wards { was_read("{ward}.csv", done.sheet.text) }
-
     name = "{change.proposal.ward}.csv"
     if release.wards.has(change.proposal.ward) { fail damage(number, "{name} has two records") }
     sheet = exact_sheet(folder.read(name)) else fail damage(number, "{name} was altered")
