@@ -53,28 +53,57 @@ Whatever feeds the pumps should follow `live` once, and then read that folder, w
 Back up and restore the store as a whole.
 
 ## What's proved
-- Warning limits lie within hard limits, in every entry, and limits that do are accepted.
+The proofs cover calls that return, and trust the standard library.
+
+**Who approves**
 - A release can only hold a table along with approvals of its hash, for that ward, by two different
   people who aren't among its recorded editors.
+- No table goes live on the approval of someone who made its change. Each difference from the ward's
+  last table would be the same, whatever stood in place of the entries that an approver has set or
+  unset since that table was drafted. For a ward's first table, this covers only its own entries.
+- Whoever set or unset a shared entry is an editor of a change that `add-ward` or `unset` brings it
+  into, unless its values are already live in some ward. An edit never takes an editor off a change.
 - An approval is taken just when it quotes the current change's code, and comes from someone who
-  isn't a recorded editor and hasn't approved yet.
+  isn't a recorded editor and hasn't approved yet. It changes nothing else in the draft.
+- Every command edits and approves in the name of the caller whom it identified.
+
+**Edits and reviews**
+- Warning limits lie within hard limits, in every entry, and limits that do are accepted.
 - A ward's table is the shared entries, with its overrides in their place.
-- An edit leaves no approvals on any ward whose table it changes, and its maker is an editor of each
-  change that it starts. Every other ward keeps its approvals.
-- The differences that are worked out for a review are complete, real and exact.
+- An edit writes just what was asked, or nothing. The rules only refuse one that names the wrong ward
+  or entry, removes a live ward, or conflicts with an existing approval.
+- An edit leaves no approvals on any ward whose table it changes. Unless that table is now the live
+  one, its hash is put up for approval, with the edit's maker as an editor. Every other ward keeps
+  its approvals and its code.
+- A review compares the two tables whose hashes are in the change, the right way round. The
+  differences that are worked out are complete, real and exact.
+
+**Releases**
 - The next release has the draft's table for each ward with two approvals, and every other ward's
-  table and evidence stay as they were.
+  table and evidence stay as they were. No command publishes any other release.
+- Loading the draft drops a change just when its hash is the live one, and alters nothing else.
+- A table's text has a line for each drug and no others, with each limit's exact value under its own
+  heading. Its hash is the SHA-256 of that text, and equal tables have the same text.
+- Only that text is written to a ward's file, and a release is only loaded if each file read as it.
 - `publish` renames the link only after calls to write, sync and read back a release have succeeded.
 
 ## What's only tested, or checked at run time
 - **Tested:** that a kill, a power cut or a failing disk leaves the old release or the new one, whole.
   That's simulated at each file operation, and the built program is also killed at its system calls.
-- **Tested:** commands that run at once, reading numbers and CSV, the printed review, and who else
-  counts as an editor (against a plain model).
+- **Tested:** whole histories. The proofs take one command at a time, and believe the saved author of
+  each entry. Every run of up to four edits to one drug is searched for someone approving their own
+  change. Random runs of the real commands, through their saved files, are compared with a plain
+  model. Only that and the examples show that nobody is made an editor without cause, and that an
+  edit conflicts with an approval only as NOTES.md says.
+- **Tested:** commands that run at once, identifying the caller, the store's permissions, reading
+  numbers, CSV and JSON, writing the draft and the evidence, and all printed text, including a review's.
 - **Tested:** that different tables have different files, and that a code depends on the ward, the
   edit and both tables. SHA-256 is trusted to tell files apart.
 - **Checked by every command:** the live files match their evidence. All but `verify` also check
-  that each draft table is either the live one or the one that's up for approval.
+  that each draft table is either the live one or the one that's up for approval, and that each
+  change names the recent authors of its entries. The proofs about reviews and releases rely on that.
+- **Not covered:** a change that was already waiting when the store was upgraded from the version
+  that didn't number its entries. It keeps the editors that it had, which may be too few.
 - **Not tested:** sudo itself. The tests set its two variables by hand.
 
 With 3,000 drugs in 60 wards, a command takes 0.1 to 0.5 s, or 1.5 s if it changes every entry.
