@@ -61,8 +61,9 @@ The proofs cover calls that return, and trust the standard library.
 - No table goes live on the approval of someone who made its change. Each difference from the ward's
   last table would be the same, whatever stood in place of the entries that an approver has set or
   unset since that table was drafted. For a ward's first table, this covers only its own entries.
-- Whoever set or unset a shared entry is an editor of a change that `add-ward` or `unset` brings it
-  into, unless its values are already live in some ward. An edit never takes an editor off a change.
+- If `add-ward` or `unset` brings a shared entry, or its removal, into a ward as a difference, its
+  author becomes an editor, unless its values are already live in some ward. Editors stay on a change
+  until it ends.
 - An approval is taken just when it quotes the current change's code, and comes from someone who
   isn't a recorded editor and hasn't approved yet. It changes nothing else in the draft.
 - Every command edits and approves in the name of the caller whom it identified.
