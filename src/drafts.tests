@@ -154,3 +154,35 @@ test "a new ward's editors include the author of equal values that an edit uncov
   draft.apply(:unset(:ward("nicu"), "zorvex"), ann, Release.none_yet())
   expect draft.approve_as("nicu", [dee]) fails NotApproved.is_editor
 }
+
+test "nobody approves a shared entry of theirs because another ward overrides with its values" {
+  var draft = approved_draft()
+  live = draft.release(Release.none_yet())
+  draft.apply(:put(:common, table_of("zorvex", 1)), dee, live)  // 1 is nicu's own limit.
+  draft.apply(:add_ward("er"), ann, live)
+  expect draft.approve_as("er", [dee]) fails NotApproved.is_editor
+}
+
+test "a release of something else doesn't free the author of a hidden shared entry" {
+  var draft = approved_draft()
+  var live = draft.release(Release.none_yet())
+  draft.apply(:put(:ward("icu"), table_of("zorvex", 1000)), ann, live)
+  draft.approve_as("icu", [bob, cy])
+  live = draft.release(live)
+
+  draft.apply(:put(:common, table_of("zorvex", 1000)), dee, live)
+  draft.apply(:put(:ward("nicu"), table_of("ambrel", 9)), ann, live)
+  draft.approve_as("nicu", [bob, cy])
+  live = draft.release(live)
+
+  draft.apply(:unset(:ward("nicu"), "zorvex"), ann, live)
+  expect draft.approve_as("nicu", [dee]) fails NotApproved.is_editor
+}
+
+test "nobody approves a new ward that lacks a drug because of their unreleased edit" {
+  var draft = approved_draft()
+  live = draft.release(Release.none_yet())
+  draft.apply(:unset(:common, "zorvex"), dee, live)
+  draft.apply(:add_ward("er"), ann, live)
+  expect draft.approve_as("er", [dee]) fails NotApproved.is_editor
+}
