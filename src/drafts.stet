@@ -81,6 +81,13 @@ pub fn Draft.apply(edit self, action: Edit, editor: Person, live: Release) {
     }
   }
 
+  // Adding a ward or removing an override never lets anyone approve their unreviewed shared edit.
+  claim if succeeds {
+    every ward, change in @pending {
+      makers.has_unreviewed_authors(change.proposal.editors, old @layers, @layers, ward, live)
+    }
+  }
+
   // Each table that it changes is put up for approval, unless it's now the live one.
   claim if succeeds {
     every ward: Name {

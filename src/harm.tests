@@ -1,56 +1,123 @@
 // Looks for the harm that the two-person rule is there to prevent: someone approving a change of
-// their own making. It knows nothing of editors or authors. A change is of Dee's making if the
-// ward's table would be different had she not made her edits.
+// their own making. It knows nothing of editors or authors. A change is of Dee's making if nicu's
+// table would be different had she not made her edits, other than those that have been released.
 import ./changes { Person }
 import ./drafts { Draft }
 import ./layers { Edit, Scope }
 import ./releases { Release }
 import ./samples { ann, bob, cy, dee, noon, table_of }
 
-// The hard_max of zorvex in the shared entry and in nicu's own, or 0 for no entry.
-data Entries { common: Int, own: Int }
+const icu = Scope.ward("icu")
+const nicu = Scope.ward("nicu")
 
-fn Entries.in_effect(self) -> Int {
-  if @own > 0 { @own } else { @common }
+// The hard_max of zorvex in the shared entry and in each ward's own, or 0 for no entry.
+type Entries = Map<Scope, Int>
+
+fn in_effect(entries: Entries, ward: Scope) -> Int {
+  if entries[ward] > 0 { entries[ward] } else { entries[:common] }
 }
 
-fn Entries.after(self, scope: Scope, value: Int) -> Entries {
-  if scope is :common { Entries { ..self, common: value } } else { Entries { ..self, own: value } }
+// A ward's live limit, and whether it came from the shared entry when its reviewers were shown it.
+data Reviewed { value: Int, is_shared: Bool }
+
+data History {
+  draft: Draft,
+  live: Release,
+  now: Entries,
+  without_dee: Entries,
+  reviewed: Map<Scope, Reviewed> = Map(),
 }
 
-data History { draft: Draft, released: Entries, now: Entries, without_dee: Entries }
+type Move =
+  | write(Person, Scope, Int)
+  | add_ward(Text)
+  | remove_ward(Text)
+  | release(Text)  // Ann changes another of the ward's drugs, and Bob and Cy approve its table.
 
-fn write(scope: Scope, value: Int) -> Edit {
-  if value == 0 { :unset(scope, "zorvex") } else { :put(scope, table_of("zorvex", value)) }
+// Returns whether the move was accepted.
+fn History.play(edit self, move: Move) -> Bool {
+  match move {
+    :write(editor, scope, value) => {
+      action: Edit = if value == 0 {
+        :unset(scope, "zorvex")
+      } else {
+        :put(scope, table_of("zorvex", value))
+      }
+
+      @draft.apply(action, editor, @live) catch _ { return false }
+      @now[scope] = value
+      if editor != dee { @without_dee[scope] = value }
+    }
+    :add_ward(ward) => @draft.apply(:add_ward(ward), ann, @live) catch _ { return false }
+    :remove_ward(ward) => {
+      @draft.apply(:remove_ward(ward), ann, @live) catch _ { return false }
+      @now[:ward(ward)] = 0
+      @without_dee[:ward(ward)] = 0
+    }
+    :release(ward) => {
+      unrelated = table_of("ambrel", @live.number)
+      @draft.apply(:put(:ward(ward), unrelated), ann, @live) catch _ { return false }
+      for person in [bob, cy] { @approve(ward, person) }
+      @live = @draft.next_release(@live) else panic("the ward is approved")
+      @draft.reconcile(@live)
+      @note_release(:ward(ward))
+    }
+  }
+
+  true
 }
 
-fn approve(edit draft: Draft, ward: Str, person: Person) {
-  draft.approve(ward, person, draft.pending[ward].proposal.code(), noon)
+fn History.approve(edit self, ward: Str, person: Person) {
+  @draft.approve(ward, person, @draft.pending[ward].proposal.code(), noon)
 }
 
-// Tries every run of up to `depth` edits by Ann and Dee, in which Dee approves whenever she can.
+// Dee's edit stops being hers alone once two others have been shown it, and it has been released.
+fn History.note_release(edit self, ward: Scope) {
+  (value, inherits) = (in_effect(@now, ward), @now[ward] == 0)
+  if @reviewed.get(ward)?.value != value {
+    @reviewed[ward] = Reviewed { value, is_shared: inherits }
+  }
+
+  @without_dee[ward] = @now[ward]
+  if inherits and @reviewed[ward].is_shared { @without_dee[:common] = @now[:common] }
+}
+
+// Ann has released icu, and nicu too if it has an `own`.
+fn released(common: Int, icu_own: Int, own: Int?) -> History {
+  empty: Entries = Map.of_pairs([(Scope.common, 0), (icu, 0), (nicu, 0)])
+  var history = History { draft: Draft(), live: Release.none_yet(), now: empty, without_dee: empty }
+  var moves: List<Move> = [:write(ann, :common, common)]
+  moves += [:add_ward("icu"), :write(ann, icu, icu_own), :release("icu")]
+  if own is some(value) {
+    moves += [:add_ward("nicu"), :write(ann, nicu, value), :release("nicu")]
+  }
+
+  for move in moves { _ = history.play(move) }
+  history
+}
+
+fn writes(editor: Person, scopes: [Scope]) -> List<Move> {
+  scopes.flat_map(scope => List.filled_by(3, value => Move.write(editor, scope, value)))
+}
+
+// Tries every run of up to `depth` moves, in which Dee approves nicu's change whenever she can.
 // Returns how often she then had an approval.
-fn explore(history: History, live: Release, depth: Int) -> Int {
+fn explore(history: History, moves: [Move], depth: Int) -> Int {
   if depth == 0 { return 0 }
   var approvals = 0
-  for editor in [ann, dee] {
-    for scope in [Scope.common, :ward("nicu")] {
-      for value in 0..=2 {
-        var next = copy history
-        next.draft.apply(write(scope, value), editor, live) catch _ { continue }
-        next.now = history.now.after(scope, value)
-        if editor != dee { next.without_dee = history.without_dee.after(scope, value) }
-        if next.now.in_effect() != next.released.in_effect() {
-          approve(edit next.draft, "nicu", dee) catch _ {}  // She may have approved it earlier.
-          if not next.draft.pending["nicu"].approvals.is_empty() {
-            expect next.without_dee.in_effect() == next.now.in_effect()
-            approvals += 1
-          }
-        }
-
-        approvals += explore(next, live, depth - 1)
+  for move in moves {
+    var next = copy history
+    if not next.play(move) { continue }
+    proposed = in_effect(next.now, nicu)
+    if next.draft.layers.wards.has("nicu") and proposed != next.reviewed.get(nicu)?.value {
+      next.approve("nicu", dee) catch _ {}  // She may have approved it earlier.
+      if not next.draft.pending["nicu"].approvals.is_empty() {
+        expect in_effect(next.without_dee, nicu) == proposed
+        approvals += 1
       }
     }
+
+    approvals += explore(next, moves, depth - 1)
   }
 
   approvals
@@ -58,19 +125,17 @@ fn explore(history: History, live: Release, depth: Int) -> Int {
 
 test "no four edits let someone approve a change of their own making" {
   set_time_limit(120s)
-  released = Entries { common: each(0..=2), own: each(0..=2) }
-  var draft = Draft(), actions: List<Edit> = [:add_ward("icu"), :add_ward("nicu")]
 
   // icu has 2 live, so that values which were reviewed for another ward are tried too.
-  actions.push(write(:ward("icu"), 2))
-  if released.common > 0 { actions.push(write(:common, released.common)) }
-  if released.own > 0 { actions.push(write(:ward("nicu"), released.own)) }
-  for action in actions { draft.apply(action, ann, Release.none_yet()) }
-  for ward in ["icu", "nicu"] {
-    for person in [bob, cy] { approve(edit draft, ward, person) }
-  }
+  history = released(common: each(0..=2), icu_own: 2, own: each(0..=2))
+  moves = writes(ann, [:common, nicu]) + writes(dee, [:common, nicu])
+  expect explore(history, moves, 4) > 0
+}
 
-  live = draft.next_release(Release.none_yet()) else panic("both wards are approved")
-  draft.reconcile(live)
-  expect explore(History { draft, released, now: released, without_dee: released }, live, 4) > 0
+test "nor do new wards, another ward's overrides or releases in between" {
+  set_time_limit(120s)
+  history = released(common: each(0..=1), icu_own: each(0..=2), own: each(none, 0, 1, 2))
+  var moves = writes(dee, [:common]) + writes(ann, [:common, icu, nicu])
+  moves += [:add_ward("nicu"), :remove_ward("nicu"), :release("icu"), :release("nicu")]
+  expect explore(history, moves, 4) > 0
 }

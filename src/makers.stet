@@ -28,6 +28,25 @@ spec fn wrote_after(person: Person, entry: Entry?, edit_number: Int) -> Bool {
   entry is some(found) and found.author.uid == person.uid and found.edit_number > edit_number
 }
 
+// Whether these people include the author of each shared entry that an edit brings into a ward's
+// change, and that nobody can have reviewed, since it's newer than every live table.
+pub spec fn has_unreviewed_authors(
+  people: [Person],
+  was: Layers,
+  now: Layers,
+  ward: Name,
+  live: Release,
+) -> Bool {
+  every drug, entry in now.common {
+    if now.inherits(ward, drug)
+        and not was.inherits(ward, drug)
+        and not (live.wards.has(ward) and entry.limits == live.limits_of(ward, drug))
+        and every other, _ in live.wards { entry.edit_number > live.edit_number_of(other) } {
+      is_among(entry.author, people)
+    }
+  }
+}
+
 // Returns the authors of the entries that are behind a ward's change after an edit.
 pub fn after_edit(was: Layers, now: Layers, ward: Name, live: Release) -> List<Person> {
   claim has_recent_authors(result, now, ward, live)
