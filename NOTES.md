@@ -12,7 +12,11 @@
     the shared entry that the ward inherits, since that table was drafted. For a ward with no live
     table, this covers only its own entries
   - whoever set or unset a shared entry that comes into a change by `add-ward` or by an override's
-    removal, however long ago, unless its values are already live in some ward
+    removal, however long ago, unless that entry has been released. It has been if some ward that
+    has never overridden the drug has it in a live table that was drafted since
+- **May the author of a released shared entry approve it for another ward?** Here they may, when a
+  colleague adds the ward or removes its override, even if only one ward has accepted the entry.
+  Refusing would be stricter, but in time it could leave nobody to approve a new ward.
 - **What if an edit leaves a table as it is, but would make one of its approvers an editor?** That
   happens when an override with the shared values is set or unset. Here the edit is refused until the
   change is released or altered, since the spec voids approvals only where an edit has an effect.
@@ -24,7 +28,7 @@
 
 ## Rules that must always hold
 1. No changed table goes live unless two different people, neither of them its editor, approved its
-   exact values. Nobody approves a change of their own making.
+   exact values. Nobody approves a change that their own unreleased edit made.
 2. Warning limits lie within hard limits.
 3. A ward's table is the shared entries, with the ward's own in place of those that it overrides.
 4. A reviewer is shown every difference from the live table, and approves only what was shown.

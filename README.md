@@ -58,12 +58,13 @@ The proofs cover calls that return, and trust the standard library.
 **Who approves**
 - A release can only hold a table along with approvals of its hash, for that ward, by two different
   people who aren't among its recorded editors.
-- No table goes live on the approval of someone who made its change. Each difference from the ward's
-  last table would be the same, whatever stood in place of the entries that an approver has set or
-  unset since that table was drafted. For a ward's first table, this covers only its own entries.
-- If `add-ward` or `unset` brings a shared entry, or its removal, into a ward as a difference, its
-  author becomes an editor, unless its values are already live in some ward. Editors stay on a change
-  until it ends.
+- No table goes live on the approval of someone whose recent entries made its change. Each
+  difference from the ward's last table would be the same, whatever stood in place of the entries
+  that an approver has set or unset since that table was drafted. For a ward's first table, this
+  covers only its own entries.
+- If `add-ward` or `unset` brings a shared entry, or its removal, into a ward's change, its author
+  becomes an editor, unless that entry has been released, as NOTES.md defines it. One that's newer
+  than every live table never counts as released. Editors stay on a change until it ends.
 - An approval is taken just when it quotes the current change's code, and comes from someone who
   isn't a recorded editor and hasn't approved yet. It changes nothing else in the draft.
 - Every command edits and approves in the name of the caller whom it identified.
@@ -92,10 +93,10 @@ The proofs cover calls that return, and trust the standard library.
 - **Tested:** that a kill, a power cut or a failing disk leaves the old release or the new one, whole.
   That's simulated at each file operation, and the built program is also killed at its system calls.
 - **Tested:** whole histories. The proofs take one command at a time, and believe the saved author of
-  each entry. Every run of up to four edits to one drug is searched for someone approving their own
-  change. Random runs of the real commands, through their saved files, are compared with a plain
-  model. Only that and the examples show that nobody is made an editor without cause, and that an
-  edit conflicts with an approval only as NOTES.md says.
+  each entry. Runs of up to four steps on one drug, with new wards and releases among them, are
+  searched for someone approving their own change. Random runs of the real commands, through their
+  saved files, are compared with a plain model. Only that and the examples show that nobody is made
+  an editor without cause, and that an edit conflicts with an approval only as NOTES.md says.
 - **Tested:** commands that run at once, identifying the caller, the store's permissions, reading
   numbers, CSV and JSON, writing the draft and the evidence, and all printed text, including a review's.
 - **Tested:** that different tables have different files, and that a code depends on the ward, the
@@ -103,8 +104,8 @@ The proofs cover calls that return, and trust the standard library.
 - **Checked by every command:** the live files match their evidence. All but `verify` also check
   that each draft table is either the live one or the one that's up for approval, and that each
   change names the recent authors of its entries. The proofs about reviews and releases rely on that.
-- **Not covered:** a change that was already waiting when the store was upgraded from the version
-  that didn't number its entries. It keeps the editors that it had, which may be too few.
+- **Not covered:** a change that was already waiting when this program replaced an earlier version.
+  It keeps the editors that it had, which may be too few, so check those by hand.
 - **Not tested:** sudo itself. The tests set its two variables by hand.
 
 With 3,000 drugs in 60 wards, a command takes 0.1 to 0.5 s, or 1.5 s if it changes every entry.

@@ -120,7 +120,7 @@ pub fn recent_authors(layers: Layers, ward: Name, live: Release) -> List<Person>
 }
 
 // Whether these people include everyone who set or unset the shared entries that an edit brings
-// into a ward, by adding the ward or removing an override. Values that have already been reviewed
+// into a ward, by adding the ward or removing an override. Entries that have already been reviewed
 // and released are left out. Without that exception, in time nobody could approve a new ward.
 pub spec fn has_uncovered_authors(
   people: [Person],
@@ -144,8 +144,19 @@ spec fn is_uncovered(
 ) -> Bool {
   now.inherits(ward, drug)
     and not was.inherits(ward, drug)
-    and entry.limits != live.limits_of(ward, drug)
-    and not (entry.limits is some(values) and live.has_entry(drug, values))
+    and not (live.wards.has(ward) and entry.limits == live.limits_of(ward, drug))
+    and not is_released(drug, entry, now, live)
+}
+
+// Returns whether this very shared entry is live in some ward. One that has ever overridden the
+// drug doesn't count, since its reviewers may have approved the values as that ward's own.
+fn is_released(drug: Name, entry: Entry, layers: Layers, live: Release) -> Bool {
+  layers.wards.any((ward, overrides) => {
+    live.wards.has(ward)
+      and not overrides.has(drug)
+      and entry.edit_number <= live.edit_number_of(ward)
+      and entry.limits == live.limits_of(ward, drug)
+  })
 }
 
 fn uncovered_authors(was: Layers, now: Layers, ward: Name, live: Release) -> List<Person> {
@@ -160,8 +171,8 @@ fn uncovered_authors(was: Layers, now: Layers, ward: Name, live: Release) -> Lis
     }
 
     if was.inherits(ward, drug) or not now.inherits(ward, drug) { continue }
-    if entry.limits == live.limits_of(ward, drug) { continue }
-    if entry.limits is some(values) and live.has_entry(drug, values) { continue }
+    if live.wards.has(ward) and entry.limits == live.limits_of(ward, drug) { continue }
+    if is_released(drug, entry, now, live) { continue }
     add_person(edit authors, entry.author)
   }
 

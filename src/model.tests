@@ -103,15 +103,18 @@ fn Model.finish_edit(edit self, who: Int, before: Model) -> Bool {
 fn Model.authors(self, index: Int, drug: Int, before: Model) -> List<Int> {
   ward = @wards[index]
   var authors = List<Int>()
-  if @cell(index, drug).value == (ward.live.map(live => live[drug]) else 0) { return authors }
+  value = @cell(index, drug).value
+  if ward.live is some(live) and live[drug] == value { return authors }
   (own, common) = (ward.own[drug], @common[drug])
-  if own.written_at > ward.live_changed_at { authors.push(own.author) }
+  is_shown = ward.live is not none or value > 0
+  if is_shown and own.written_at > ward.live_changed_at { authors.push(own.author) }
   if own.value > 0 or common.written_at == 0 { return authors }
 
   is_recent = ward.live is not none and common.written_at > ward.live_changed_at
   is_uncovered = not before.wards[index].exists or before.wards[index].own[drug].value > 0
-  is_released = common.value > 0
-    and @wards.any(other => other.live is some(live) and live[drug] == common.value)
+  is_released = @wards.any(
+    other => other.own[drug].written_at == 0 and other.live_changed_at >= common.written_at
+  )
   if is_recent or (is_uncovered and not is_released) { authors.push(common.author) }
   authors
 }

@@ -43,10 +43,3 @@ pub fn Release.edit_number_of(self, ward: Name) -> Int {
 
   @wards.get(ward)?.change.proposal.edit_number else 0
 }
-
-// Returns whether any ward uses exactly these limits for this drug.
-pub fn Release.has_entry(self, drug: Name, limits: Limits) -> Bool {
-  claim result == any ward, _ in @wards { @limits_of(ward, drug) == limits }
-
-  @wards.any((_, approved) => approved.sheet.rows.get(drug) == limits)
-}
