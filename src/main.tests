@@ -109,6 +109,16 @@ test "a store that others may write is neither read nor edited" with scenarios {
   })
 }
 
+test "approvals that anyone could have written aren't released" with scenarios {
+  with_draft(() => {
+    approve_by_two("icu")
+    main_host().run_function(() => file_details.chmod("store/draft.json", 0o666))
+    expect run_command("{ann} release")
+      == problem(1, "the store's draft.json must be writable only by the store's owner")
+    expect live_table("icu") is none
+  })
+}
+
 test "a draft that was edited by hand is refused" with scenarios {
   with_draft(() => {
     saved = read_file("store/draft.json") else panic("it was saved")
