@@ -276,6 +276,32 @@ test "a review shows the change from the live table to the draft's" with scenari
   })
 }
 
+// The paths come from a listing, so a file that a later version adds is tried too.
+test "nothing that a release rests on may be open to another account" with scenarios {
+  with_second_release_ready(() => {
+    entries = main_host().run_function(() => io.walk("store", _ => true))
+    names = entries.map(entry => entry.name).filter(name => name != ".keep" and name != "live")
+    expect names.has("draft.json") and names.has("releases/000001/icu.csv")
+    name = names[each(0..names.size)]
+    main_host().run_function(() => {
+      top: Path = "store"
+      path = top.inside(name) else panic("it was listed")
+      match each("group", "others", "owner") {
+        "group" => file_details.chmod(path, 0o775)
+        "others" => file_details.chmod(path, 0o757)
+        else => file_details.chown(path, 1001, none)
+      }
+    })
+
+    refusal = problem(1, "the store's {name} must be writable only by the store's owner")
+    for command in ["{ann} release", "{ann} add-ward er", "{cy} approve nicu x", "review icu"] {
+      expect run_command(command) == refusal
+    }
+
+    if name != "draft.json" { expect run_command("verify") == refusal }
+  })
+}
+
 test "a new ward isn't published until it's approved" with scenarios {
   with_draft(() => {
     expect ok("verify") == "Nothing is live yet.\n"
