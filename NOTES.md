@@ -54,5 +54,6 @@
 - Old releases are kept. Going back to an old table is an edit, which needs approval like any other,
   and a `live` link that was moved back by hand counts as damage.
 - A damaged store is never repaired or overwritten. Commands refuse it until it's restored.
-- A store whose folder others may write is refused. Commands wait their turn for its lock, which any
-  account that can read the folder can hold.
+- A store is refused if anyone but its owner and root may write its folder, the draft, `releases` or
+  the live release. The message names the first such path. Older releases aren't checked.
+- Commands wait their turn for the store's lock, which any account that can read the folder can hold.

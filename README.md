@@ -50,7 +50,8 @@ sudo. Root and the service account are trusted: the evidence is hashed, but it i
     live                  a link to the live release
 
 Whatever feeds the pumps should follow `live` once, and then read that folder, which never changes.
-Back up and restore the store as a whole.
+Back up and restore the store as a whole, with its owner and modes. It's refused if others may write
+the draft or the live release.
 
 ## What's proved
 The proofs cover calls that return, and trust the standard library.

@@ -302,6 +302,19 @@ test "nothing that a release rests on may be open to another account" with scena
   })
 }
 
+test "a store's files may belong to its owner or to root" with scenarios {
+  with_second_release_ready(() => {
+    before = ok("review icu")
+    main_host().run_function(() => {
+      file_details.chown("store", 500, none)
+      paths: List<Path> = ["store/draft.json", "store/releases"]
+      for path in paths { file_details.chown(path, each(0, 500), none) }
+    })
+
+    expect ok("review icu") == before
+  })
+}
+
 test "a new ward isn't published until it's approved" with scenarios {
   with_draft(() => {
     expect ok("verify") == "Nothing is live yet.\n"

@@ -41,6 +41,16 @@ pub fn load_live(top: io.Folder) -> Release {
   release_folders.load(top.subfolder(folder_name(number)), number)
 }
 
+// Returns the paths of a release's files, and of the folders that hold them.
+pub fn paths_of(top: io.Folder, release: Release) -> List<Text> {
+  var paths: List<Text> = ["releases"]
+  if release.number == 0 { return paths }
+  folder = folder_name(release.number)
+  paths.push(folder)
+  for name in top.list_names(folder) { paths.push("{folder}/{name}") }
+  paths
+}
+
 // The caller holds the store's lock, and `release` follows what `load_live` returned under it.
 pub fn publish(top: io.Folder, release: Release, person: Person, now: Moment) {
   // The link moves only after the release has been written, synced and read back intact.
@@ -63,7 +73,7 @@ pub fn publish(top: io.Folder, release: Release, person: Person, now: Moment) {
 
   top.sync()
   top.remove_tree(name)
-  top.make_folders(name)
+  top.make_folders(name, mode: 0o755)
   folder = top.subfolder(name)
   release_folders.write(folder, release, person, now)
   folder.sync_tree()
