@@ -23,6 +23,12 @@
 - **Can a ward override just one number of an entry?** Here it can't. An override replaces the whole
   entry, so that a shared change of unit can never be mixed with a ward's old numbers.
 - **May a warning limit equal a hard limit?** Here it may: "within" includes the ends.
+- **May one person keep a shared change from reaching a ward?** Here they may, by an override with the
+  ward's live values. Its table stays as it is, so nothing needs approval, and `status` says "same as
+  live". The alternative is to have overrides reviewed even when they change no table.
+- **Should every account be able to read the store?** Here it can, so that reviews need no sudo. But
+  any reader can also hold the store's lock, and stop every edit and release for as long as it likes.
+  The alternative is mode 750 on the folder, with a group for staff and the pumps' server.
 - **How is a ward closed?** The spec doesn't say who approves that, so a ward that has been released
   can't be removed.
 
@@ -56,4 +62,4 @@
 - A damaged store is never repaired or overwritten. Commands refuse it until it's restored.
 - A store is refused if anyone but its owner and root may write its folder, the draft, `releases` or
   the live release. The message names the first such path. Older releases aren't checked.
-- Commands wait their turn for the store's lock, which any account that can read the folder can hold.
+- Commands wait their turn for the store's lock, with no time limit.

@@ -65,7 +65,8 @@ The proofs cover calls that return, and trust the standard library.
   covers only its own entries.
 - If `add-ward` or `unset` brings a shared entry, or its removal, into a ward's change, its author
   becomes an editor, unless that entry has been released, as NOTES.md defines it. One that's newer
-  than every live table never counts as released. Editors stay on a change until it ends.
+  than every live table never counts as released, but telling which older ones do is only tested.
+- Editors stay on a change until it ends.
 - An approval is taken just when it quotes the current change's code, and comes from someone who
   isn't a recorded editor and hasn't approved yet. It changes nothing else in the draft.
 - Every command edits and approves in the name of the caller whom it identified.
@@ -98,6 +99,8 @@ The proofs cover calls that return, and trust the standard library.
   searched for someone approving their own change. Random runs of the real commands, through their
   saved files, are compared with a plain model. Only that and the examples show that nobody is made
   an editor without cause, and that an edit conflicts with an approval only as NOTES.md says.
+- **Tested:** that each command gives the rules what was saved, and then saves or publishes their
+  answer. The proofs would allow a command that saved the old draft, or published nothing.
 - **Tested:** commands that run at once, identifying the caller, the store's permissions, reading
   numbers, CSV and JSON, writing the draft and the evidence, and all printed text, including a review's.
 - **Tested:** that different tables have different files, and that a code depends on the ward, the
