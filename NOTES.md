@@ -1,36 +1,7 @@
 # Notes
 
 ## Open questions about the spec
-- **Who is a person?** The spec doesn't say how people are identified. Here a person is a Linux
-  account, as reported by sudo, and the store belongs to a service account. Anyone whom sudo lets in
-  may edit, approve and release. Root and the service account are trusted, since they can write the
-  store's files directly.
-- **Who is a table's editor, when several people had a hand in it?** Here all of these are, so a
-  pharmacy needs two people who stay out of each change:
-  - everyone whose edit changed the ward's table since it last matched the live one
-  - for each drug that differs from the live table, whoever set or unset the ward's entry for it, or
-    the shared entry that the ward inherits, since that table was drafted. For a ward with no live
-    table, this covers only its own entries
-  - whoever set or unset a shared entry that comes into a change by `add-ward` or by an override's
-    removal, however long ago, unless that entry has been released. It has been if some ward that
-    has never overridden the drug has it in a live table that was drafted since
-- **May the author of a released shared entry approve it for another ward?** Here they may, when a
-  colleague adds the ward or removes its override, even if only one ward has accepted the entry.
-  Refusing would be stricter, but in time it could leave nobody to approve a new ward.
-- **What if an edit leaves a table as it is, but would make one of its approvers an editor?** That
-  happens when an override with the shared values is set or unset. Here the edit is refused until the
-  change is released or altered, since the spec voids approvals only where an edit has an effect.
-- **Can a ward override just one number of an entry?** Here it can't. An override replaces the whole
-  entry, so that a shared change of unit can never be mixed with a ward's old numbers.
-- **May a warning limit equal a hard limit?** Here it may: "within" includes the ends.
-- **May one person keep a shared change from reaching a ward?** Here they may, by an override with the
-  ward's live values. Its table stays as it is, so nothing needs approval, and `status` says "same as
-  live". The alternative is to have overrides reviewed even when they change no table.
-- **Should every account be able to read the store?** Here it can, so that reviews need no sudo. But
-  any reader can also hold the store's lock, and stop every edit and release for as long as it likes.
-  The alternative is mode 750 on the folder, with a group for staff and the pumps' server.
-- **How is a ward closed?** The spec doesn't say who approves that, so a ward that has been released
-  can't be removed.
+None. The owner has settled those that were raised, and the answers are among the rules below.
 
 ## Rules that must always hold
 1. No changed table goes live unless two different people, neither of them its editor, approved its
@@ -43,6 +14,30 @@
 7. After any kill, the live release has a complete and matching approval record.
 
 ## Other rules
+- A person is a Linux account, as reported by sudo, and the store belongs to a service account.
+  Anyone whom sudo lets in may edit, approve and release. Root and the service account are trusted,
+  since they can write the store's files directly.
+- Every account may read the store, so that reviews need no sudo.
+- All of these are a table's editors, so a pharmacy needs two people who stay out of each change:
+  - everyone whose edit changed the ward's table since it last matched the live one
+  - for each drug that differs from the live table, whoever set or unset the ward's entry for it, or
+    the shared entry that the ward inherits, since that table was drafted. For a ward with no live
+    table, this covers only its own entries
+  - whoever set or unset a shared entry that comes into a change by `add-ward` or by an override's
+    removal, however long ago, unless that entry has been released. It has been if some ward that
+    has never overridden the drug has it in a live table that was drafted since
+- The author of a released shared entry may approve it for another ward, when a colleague adds the
+  ward or removes its override, even if only one ward has accepted the entry.
+- A change that was waiting at an upgrade keeps the editors that it had.
+- An edit that leaves a table as it is, but would make one of its approvers an editor, is refused
+  until the change is released or altered. That happens when an override with the shared values is
+  set or unset.
+- An override replaces the whole entry, so that a shared change of unit can never be mixed with a
+  ward's old numbers.
+- One person may keep a shared change from reaching a ward, by an override with the ward's live
+  values. That needs no approval while the table is unchanged.
+- A warning limit may equal a hard limit.
+- A ward that has been released can't be removed.
 - A voided approval stays void, even if the table is changed back.
 - An edit that takes a ward back to its live table ends the change, and clears its editors.
 - Writing the values that an entry already has voids nothing, and doesn't change its author.
