@@ -14,6 +14,7 @@ import ./sheets
 const ann = "SUDO_UID=1001 SUDO_USER=ann"
 const bob = "SUDO_UID=1002 SUDO_USER=bob"
 const cy = "SUDO_UID=1003 SUDO_USER=cy"
+const dee = "SUDO_UID=1004 SUDO_USER=dee"
 
 const header = "drug,unit,hard_min,warn_min,warn_max,hard_max\n"
 
@@ -419,6 +420,123 @@ test "a draft that has lost an editor, or is older than the live release, is ref
       write_file("store/draft.json", saved.replace(from, to))
       expect run_command("{ann} release")
         == problem(3, "the store is damaged: draft.json doesn't match the recorded edits of icu")
+    }
+  })
+}
+
+fn kept_out_by_dee(drugs: [Text]) -> Text {
+  drugs.map(drug => "nicu: own {drug} (set by dee) overrides a shared change\n").join("")
+}
+
+// Shared zorvex is live in icu and nicu, with a hard_max of 100.
+fn with_wide_limit_live(scene: fn()) {
+  with_empty_store(() => {
+    _ = ok("{ann} set shared zorvex mg/h 1 2 80 100")
+    for ward in ["icu", "nicu"] {
+      _ = ok("{ann} add-ward {ward}")
+      approve_by_two(ward)
+    }
+
+    _ = ok("{ann} release")
+    scene()
+  })
+}
+
+test "an override that undoes an approved tightening is shown until it's dealt with"
+    with scenarios {
+  with_wide_limit_live(() => {
+    line = kept_out_by_dee(["zorvex"])
+    _ = ok("{ann} set shared zorvex mg/h 1 2 8 10")
+    for ward in ["icu", "nicu"] { approve_by_two(ward) }
+    _ = ok("{dee} set nicu zorvex mg/h 1 2 80 100")
+    people = "(edited by ann; approved by bob, cy)"
+    expect ok("status")
+      == "Release 1 is live.\nicu: ready to release {people}\nnicu: same as live\n{line}"
+    expect ok("{ann} release") == "Release 2 is live.\nicu: published {people}\n{line}"
+    expect ok("{ann} release") == "Nothing to release.\n{line}"
+    expect ok("review nicu") == "nicu: same as live\n{line}"
+    expect ok("review icu") == "icu: same as live\n"
+
+    if each(true, false) {
+      _ = ok("{dee} unset nicu zorvex")
+    } else {
+      _ = ok("{ann} set nicu ambrel mL/h 0 5 50 100")
+      expect ok("review nicu").ends_with("unchanged.\n{line}To approve: {approval_of("nicu")}\n")
+      approve_by_two("nicu")
+      expect ok("{ann} release") == "Release 3 is live.\nnicu: published {people}\n"
+    }
+
+    expect not ok("status").contains("overrides")
+  })
+}
+
+test "an older, wider override is shown, even once a table from before the tightening is released"
+    with scenarios {
+  with_wide_limit_live(() => {
+    line = kept_out_by_dee(["zorvex"])
+    _ = ok("{dee} set nicu zorvex mg/h 1 2 80 200")
+    _ = ok("{ann} set shared zorvex mg/h 1 2 80 100")  // The same values don't count.
+    expect not ok("status").contains("overrides")
+
+    approval = approval_of("nicu")
+    _ = ok("{bob} {approval}")
+    _ = ok("{ann} set shared zorvex mg/h 1 2 8 10")
+    expect ok("review nicu").ends_with("{line}To approve: {approval}\n")
+    _ = ok("{cy} {approval}")
+    expect ok("{ann} release") == """
+      Release 2 is live.
+      icu: held back, needs 2 more approvals (edited by ann)
+      nicu: published (edited by dee; approved by bob, cy)
+      {line}
+      """
+    expect ok("status").ends_with("nicu: same as live\n{line}")
+  })
+}
+
+test "an override keeps out a removal, another unit and any narrower limit" with scenarios {
+  with_empty_store(() => {
+    usual = ["bexol", "corvane", "dulmex", "zorvex"].map(drug => "{drug},mg/h,1,2,8,10\n").join("")
+    expect ok("{ann} import shared", "{header}ambrel,mL/h,0,5,50,100\n{usual}") == "Saved.\n"
+    expect ok("{ann} add-ward nicu") == "Saved.\nnicu: changed\n"
+    own = """
+      zorvex,mg/h,1,2,8.000001,10
+      ambrel,mL/h,1,5,40,90
+      bexol,mcg/h,1,2,8,10
+      corvane,mg/h,0.5,2,4,5
+      dulmex,mg/h,1,2,8,10
+      morbin,mg/h,1,2,80,100
+
+      """
+    expect ok("{dee} import nicu", "{header}{own}") == "Saved.\nnicu: changed\n"
+    waiting = "needs 2 more approvals (edited by ann, dee)\n"
+    expect ok("status")
+      == "Nothing is live yet.\nnicu: {waiting}" + kept_out_by_dee(["bexol", "corvane", "zorvex"])
+
+    expect ok("{ann} unset shared ambrel") == "Saved.\nNot affected: nicu\n"
+    expect ok("{ann} release")
+      == "Nothing to release.\nnicu: held back, {waiting}"
+        + kept_out_by_dee(["ambrel", "bexol", "corvane", "zorvex"])
+
+    rows = "zorvex,mg/h,1,2,9,10\ndulmex,mg/h,1,3,8,10\ncorvane,mg/h,0.5,2,8,10\n"
+    expect ok("{ann} import shared", "{header}{rows}") == "Saved.\nNot affected: nicu\n"
+    expect ok("status")
+      == "Nothing is live yet.\nnicu: {waiting}" + kept_out_by_dee(["ambrel", "bexol", "dulmex"])
+  })
+}
+
+test "what's kept out is listed last, by ward and then by drug" with scenarios {
+  with_draft(() => {
+    _ = ok("{ann} add-ward er")
+    for ward in ["nicu", "er"] { _ = ok("{bob} set {ward} zorvex mg/h 1 2 8 11") }
+    _ = ok("{cy} set er ambrel mL/h 0 4 50 100")
+    lines = """
+      er: own ambrel (set by cy) overrides a shared change
+      er: own zorvex (set by bob) overrides a shared change
+      nicu: own zorvex (set by bob) overrides a shared change
+
+      """
+    for command in ["status", "{ann} release"] {
+      expect ok(command).ends_with("needs 2 more approvals (edited by ann, bob)\n{lines}")
     }
   })
 }
