@@ -562,7 +562,13 @@ Commands is Pharmacy {
     is_accepted(approver, "approve {ward} {code}")
   }
 
-  fn release(edit self) { _ = ok("{ann} release") }
+  fn release(edit self) {
+    released = ok("{ann} release")
+    status = ok("status")
+    for ward in ["ward-0", "ward-1", "ward-2"] {
+      expect model.kept_out_lines(ward, released) == model.kept_out_lines(ward, status)
+    }
+  }
 
   fn view(self, ward: Str) -> View {
     shown = run_command("show {ward}")
@@ -576,12 +582,15 @@ Commands is Pharmacy {
       if line.words().list() is ["added" | "changed" | "removed", drug] { changed_drugs.push(drug) }
     }
 
+    kept_out = model.kept_out_lines(ward, ok("status"))
+    expect model.kept_out_lines(ward, review) == kept_out
     View {
       drafted: shown.stdout,
       live: live_table(ward),
       changed_drugs,
       editors: names_after("edited by ", review),
       approvers: names_after("approved by ", review),
+      kept_out,
     }
   }
 

@@ -5,6 +5,7 @@ import ./changes { Person }
 import ./drafts { Draft }
 import ./layers { Edit, Scope }
 import ./releases { Release }
+import ./reports
 import ./samples { noon, up_to }
 import ./sheets { Table }
 import ./tables
@@ -151,6 +152,11 @@ pub data View {
   changed_drugs: List<Text> = [],
   editors: Set<Text> = Set(),
   approvers: Set<Text> = Set(),
+  kept_out: List<Text> = [],  // its lines in `status`
+}
+
+pub fn kept_out_lines(ward: Str, output: Str) -> List<Text> {
+  output.lines().filter(line => line.starts_with("{ward}: own ")).map(line => Text(line))
 }
 
 fn Model.view(self, index: Int) -> View {
@@ -163,7 +169,16 @@ fn Model.view(self, index: Int) -> View {
     changed_drugs: [0, 1].filter(drug => was[drug] != now[drug]).map(drug => "drug-{drug}"),
     editors: Set.of(ward.editors.map(who => person(who).name)),
     approvers: Set.of(ward.approvers.map(who => person(who).name)),
+    kept_out: [0, 1].filter_map(drug => @kept_out_line(index, drug)),
   }
+}
+
+// No entry is a 0, so any override is wider than a shared entry that was unset.
+fn Model.kept_out_line(self, index: Int, drug: Int) -> Text? {
+  ward = @wards[index]
+  (own, common) = (ward.own[drug], @common[drug])
+  if common.written_at <= ward.live_changed_at or own.value <= common.value { return none }
+  "ward-{index}: own drug-{drug} (set by {person(own.author).name}) overrides a shared change"
 }
 
 fn csv_of(values: [Int]) -> Text {
@@ -283,6 +298,7 @@ InMemory is Pharmacy {
         .map(found => Text(found.drug)),
       editors: Set.of((change?.proposal.editors else []).map(editor => editor.name)),
       approvers: Set.of((change?.approvals else []).map(approval => approval.person.name)),
+      kept_out: kept_out_lines(ward, reports.status(@draft, @live)),
     }
   }
 
