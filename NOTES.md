@@ -12,6 +12,8 @@ None. The owner has settled those that were raised, and the answers are among th
 5. An edit voids the approvals of every ward whose table it changes, and of no other ward.
 6. A release publishes every approved table, and every other ward keeps the table that it had.
 7. After any kill, the live release has a complete and matching approval record.
+8. A shared change that a ward keeps out stays in `status` until the ward's entry no longer keeps it
+   out, or a table whose review showed it is released.
 
 ## Other rules
 - A person is a Linux account, as reported by sudo, and the store belongs to a service account.
@@ -36,6 +38,15 @@ None. The owner has settled those that were raised, and the answers are among th
   ward's old numbers.
 - One person may keep a shared change from reaching a ward, by an override with the ward's live
   values. That needs no approval while the table is unchanged.
+- A ward *keeps out* a shared change to a drug when all of these hold:
+  - it has its own entry for the drug
+  - the shared entry was set or unset since the ward's live table was drafted, or at any time if the
+    ward has no live table. Rewriting the same values doesn't count
+  - the shared entry is now unset, or the ward's has another unit, a lower minimum or a higher
+    maximum, hard or warning
+- Each change that's kept out gets a line that names the author of the ward's entry. `status` and
+  `release` end with those that remain, by ward and then drug. `review` has its ward's just before
+  "To approve:", or after "same as live". The lines void nothing and block nothing.
 - A warning limit may equal a hard limit.
 - A ward that has been released can't be removed.
 - A voided approval stays void, even if the table is changed back.

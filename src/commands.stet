@@ -2,6 +2,7 @@
 // anything is printed, and a pager can't hold up other people.
 import io
 import ./caller
+import ./kept_out
 import ./layers { BadEdit, Edit, Scope }
 import ./limits { Name }
 import ./problems
@@ -63,7 +64,7 @@ pub fn status(path: Path) -> Text {
 
 pub fn review(path: Path, ward: Name) -> Text {
   // The tables that are compared are the very two that the code stands for, the right way round.
-  claim before reports.review(shown, was, now) {
+  claim before reports.review(shown, was, now, _) {
     shown.proposal.ward == ward
       and shown.proposal.contents == Sheet(now).digest
       and if shown.proposal.replaces is some(digest) {
@@ -77,8 +78,9 @@ pub fn review(path: Path, ward: Name) -> Text {
   live = opened.load_live()
   draft = opened.load_draft(live)
   proposed = draft.layers.table_of(ward) else fail problems.refused(explain(:no_such_ward(ward)))
-  change = draft.pending.get(ward) else return "{ward}: same as live\n"
-  reports.review(change, live.wards.get(ward)?.sheet.rows else Map(), proposed)
+  overridden = kept_out.by_ward(draft.layers, ward, live)
+  change = draft.pending.get(ward) else return reports.no_change(ward, overridden)
+  reports.review(change, live.wards.get(ward)?.sheet.rows else Map(), proposed, overridden)
 }
 
 pub fn approve(path: Path, ward: Name, code: Str) -> Text {
@@ -103,7 +105,7 @@ pub fn release(path: Path) -> Text {
   draft = opened.load_draft(live)
   next = draft.next_release(live)
   if next is some(ready) { opened.publish(ready, person, Clock.now()) }
-  reports.released(draft, next)
+  reports.released(draft, live, next)
 }
 
 // Loading a release checks it. The draft isn't read, so damage there can't hide a sound release.

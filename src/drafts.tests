@@ -1,4 +1,5 @@
 import ./changes { NotApproved }
+import ./kept_out
 import ./samples { ann, bob, cy, dee, noon, table_of }
 
 fn Draft.approve_as(edit self, ward: Name, people: [Person]) {
@@ -107,6 +108,15 @@ test "a draft from before entries were numbered keeps its approvals" {
   draft.reconcile(Release.none_yet())
   live = draft.release(Release.none_yet())
   expect live.wards["nicu"].sheet.text.ends_with("\nzorvex,mg/h,1,2,8,10\n")
+}
+
+test "an unnumbered shared entry is kept out until the ward has a live table" {
+  var draft = json.decode_saved<Draft>(unnumbered_draft)
+  var live = Release.none_yet()
+  is_released = each(false, true)
+  if is_released { live = draft.release(live) }
+  draft.apply(:put(:ward("nicu"), table_of("zorvex", 100)), dee, live)
+  expect kept_out.by_ward(draft.layers, "nicu", live).is_empty() == is_released
 }
 
 test "nobody approves an override of theirs that a shared edit hid for a while" {

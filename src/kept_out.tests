@@ -2,8 +2,6 @@
 // nobody is told. It knows nothing of edit numbers, and reads only what's printed.
 import ./drafts { Draft }
 import ./layers { Edit, Scope }
-import ./limits
-import ./releases { Release }
 import ./reports
 import ./samples { ann, bob, cy, noon, table_of }
 
@@ -50,7 +48,7 @@ fn History.play(edit self, move: Move) -> Bool {
     :approve => {
       change = copy @draft.pending.get("nicu") else return false
       if change.has_enough_approvals() { return false }
-      review = reports.review(change, Map(), Map())
+      review = reports.review(change, Map(), Map(), by_ward(@draft.layers, "nicu", @live))
       @was_told = review.contains(line) or not @allows_more()
       for person in [bob, cy] { @draft.approve("nicu", person, change.proposal.code(), noon) }
     }

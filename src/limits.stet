@@ -74,6 +74,22 @@ pub fn Limits.of(
   Limits { unit, hard_min, warn_min, warn_max, hard_max }
 }
 
+// Returns whether these limits are at least as strict as the others. Units are never converted.
+pub fn Limits.is_within(self, other: Limits) -> Bool {
+  // They let no dose through that the others would refuse, or pass one that those would warn about.
+  claim result
+    == (@unit == other.unit and every dose: Dose {
+      (if @hard_min <= dose <= @hard_max { other.hard_min <= dose <= other.hard_max })
+        and if @warn_min <= dose <= @warn_max { other.warn_min <= dose <= other.warn_max }
+    })
+
+  @unit == other.unit
+    and @hard_min >= other.hard_min
+    and @warn_min >= other.warn_min
+    and @warn_max <= other.warn_max
+    and @hard_max <= other.hard_max
+}
+
 // Returns the fields as text, in the order of `field_names`. A dose has no trailing zeros, since
 // 5.0 is easily misread as 50.
 pub fn Limits.cells(self) -> List<Text> {

@@ -181,6 +181,7 @@ test "editing a shared entry voids approvals wherever it has an effect" with sce
       Nothing is live yet.
       icu: needs 2 more approvals (edited by ann)
       nicu: ready to release (edited by ann; approved by bob, cy)
+      nicu: own zorvex (set by ann) overrides a shared change
 
       """
   })

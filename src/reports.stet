@@ -1,6 +1,7 @@
 // The text that the commands print.
 import ./changes { Change, Person }
 import ./drafts { Draft }
+import ./kept_out { KeptOut }
 import ./limits
 import ./releases { Release }
 import ./sheets { Table }
@@ -48,6 +49,20 @@ pub fn status(draft: Draft, live: Release) -> Text {
     text.add("{ward}: {state}\n")
   }
 
+  text + all_warnings(draft, live)
+}
+
+fn all_warnings(draft: Draft, live: Release) -> Text {
+  wards = draft.layers.wards.keys().sorted()
+  wards.map(ward => warnings(kept_out.by_ward(draft.layers, ward, live))).join("")
+}
+
+fn warnings(found: [KeptOut]) -> Text {
+  var text = ""
+  for own in found {
+    text.add("{own.ward}: own {own.drug} (set by {own.author.name}) overrides a shared change\n")
+  }
+
   text
 }
 
@@ -64,8 +79,13 @@ fn people(change: Change) -> Text {
 
 fn approvers(change: Change) -> Text { names(change.approvals.map(approval => approval.person)) }
 
+// The review of a ward that has no change.
+pub fn no_change(ward: Str, overridden: [KeptOut]) -> Text {
+  "{ward}: same as live\n{warnings(overridden)}"
+}
+
 // Shows a reviewer how the proposed table differs from the live one, and how to approve just that.
-pub fn review(change: Change, live: Table, proposed: Table) -> Text {
+pub fn review(change: Change, live: Table, proposed: Table, overridden: [KeptOut]) -> Text {
   ward = change.proposal.ward
   found = tables.differences(live, proposed)
   var text = "{ward}: {progress(change)}\n\n"
@@ -74,7 +94,7 @@ pub fn review(change: Change, live: Table, proposed: Table) -> Text {
 
   unchanged = proposed.size - found.count(difference => difference.now is not none)
   text.add("\n{unchanged.with_noun("other entry is", "other entries are")} unchanged.\n")
-  "{text}To approve: approve {ward} {change.proposal.code()}\n"
+  "{text}{warnings(overridden)}To approve: approve {ward} {change.proposal.code()}\n"
 }
 
 // A changed entry shows all of its fields, since a number means nothing without its unit.
@@ -98,8 +118,8 @@ fn compare(was: [Text], now: [Text]) -> List<Text> {
   List.filled_by(was.size, i => if was[i] == now[i] { was[i] } else { "{was[i]} -> {now[i]}" })
 }
 
-// Says which wards a release changed, and which changes it left out.
-pub fn released(draft: Draft, release: Release?) -> Text {
+// Says which wards a release changed, which changes it left out, and what's still kept out.
+pub fn released(draft: Draft, previous: Release, release: Release?) -> Text {
   var text = if release is some(live) {
     "Release {live.number} is live.\n"
   } else {
@@ -115,7 +135,7 @@ pub fn released(draft: Draft, release: Release?) -> Text {
     }
   }
 
-  text
+  text + all_warnings(draft, release else previous)
 }
 
 pub fn evidence(live: Release) -> Text {

@@ -14,7 +14,7 @@ test "a review shows each field that was added, changed or removed" {
     editors: [ann],
   }
 
-  expect review(Change(proposal), live, proposed) == """
+  expect review(Change(proposal), live, proposed, []) == """
     icu: needs 2 more approvals (edited by ann)
 
     added ambrel
