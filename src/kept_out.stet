@@ -1,7 +1,8 @@
 // The shared changes that a ward's own entries keep from reaching it. They need no approval, since
 // the ward's table stays as it is, so they're shown until a later table of that ward is released.
 import ./changes { Person }
-import ./layers { Layers }
+import ./drafts { Draft }
+import ./layers { Edit, Layers }
 import ./limits { Name }
 import ./releases { Release }
 
@@ -9,10 +10,16 @@ import ./releases { Release }
 pub data KeptOut { ward: Name, drug: Name, author: Person }
 
 pub spec fn is_kept_out(layers: Layers, ward: Name, drug: Name, live: Release) -> Bool {
+  is_wider(layers, ward, drug)
+    and layers.common.get(drug) is some(common)
+    and (not live.wards.has(ward) or common.edit_number > live.edit_number_of(ward))
+}
+
+// Whether a ward has its own entry for a drug, and the shared entry wouldn't allow all that it
+// does.
+spec fn is_wider(layers: Layers, ward: Name, drug: Name) -> Bool {
   own = layers.wards.get(ward)?.get(drug)?.limits else return false
-  common = layers.common.get(drug) else return false
-  (not live.wards.has(ward) or common.edit_number > live.edit_number_of(ward))
-    and not (common.limits is some(allowed) and own.is_within(allowed))
+  not (layers.common.get(drug)?.limits is some(allowed) and own.is_within(allowed))
 }
 
 // Returns what a ward keeps out, in order of the drugs' names.
@@ -43,5 +50,45 @@ pub fn by_ward(layers: Layers, ward: Name, live: Release) -> List<KeptOut> {
   })
 
   drugs.sort()
+  prove every drug: Name {
+    if is_kept_out(layers, ward, drug, live) { drugs.has(drug) }
+  }
+
   drugs.map(drug => KeptOut { ward, drug, author: overrides[drug].author })
+}
+
+// After an edit, a wider entry is listed if it was before, or if the edit changed the shared one.
+// `Draft.apply` makes such an edit, and a draft is only loaded if its next number is high enough.
+pub proof fn edit_hides_nothing(
+  was: Layers,
+  now: Layers,
+  action: Edit,
+  editor: Person,
+  edit_number: Size,
+  live: Release,
+) {
+  require now.is_edit_of(was, action, editor, edit_number)
+  require every ward, _ in now.wards { edit_number > live.edit_number_of(ward) }
+  claim every ward: Name, drug: Name {
+    is_changed = now.common.get(drug)?.limits != was.common.get(drug)?.limits
+    if is_wider(now, ward, drug) and (is_changed or is_kept_out(was, ward, drug, live)) {
+      is_kept_out(now, ward, drug, live)
+    }
+  }
+
+  prove every drug: Name {
+    now.entry(:common, drug) == was.entry(:common, drug)
+      or now.entry(:common, drug)?.edit_number == edit_number
+  }
+}
+
+// A release only ends a listing by publishing that ward's change, drafted since the shared edit.
+pub proof fn release_hides_nothing(draft: Draft, live: Release, ward: Name, drug: Name) {
+  require draft.has_every_editor(live) and is_kept_out(draft.layers, ward, drug, live)
+  claim if draft.next_release(live) is some(next)
+      and not is_kept_out(draft.layers, ward, drug, next) {
+    draft.pending.get(ward) is some(change)
+      and change.approvals.size >= 2
+      and change.proposal.edit_number >= draft.layers.common[drug].edit_number
+  }
 }

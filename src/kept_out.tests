@@ -1,7 +1,6 @@
 // Looks for the harm of an override: a ward's pumps allowing more than a shared change does, while
 // nobody is told. It knows nothing of edit numbers, and reads only what's printed.
-import ./drafts { Draft }
-import ./layers { Edit, Scope }
+import ./layers { Scope }
 import ./reports
 import ./samples { ann, bob, cy, noon, table_of }
 

@@ -36,7 +36,7 @@ pub fn Layers.inherits(self, ward: Name, drug: Name) -> Bool {
   @wards.get(ward) is some(overrides) and overrides.get(drug)?.limits is none
 }
 
-spec fn Layers.entry(self, scope: Scope, drug: Name) -> Entry? {
+pub spec fn Layers.entry(self, scope: Scope, drug: Name) -> Entry? {
   :ward(ward) = scope else return @common.get(drug)
   if @wards.get(ward) is some(overrides) { overrides.get(drug) } else { none }
 }
