@@ -3,7 +3,7 @@ import file_details
 import io
 import server/scenarios {
   CommandResult, check_all_or_nothing, check_concurrent, main_host, power_loss, read_file,
-  run_command, write_file,
+  run_command, start_command, write_file,
 }
 import ./changes { Person }
 import ./layers { Edit }
@@ -407,6 +407,14 @@ test "a release and any other command act as if one ran after the other" with sc
     )
     (first, second) = each(("{ann} release", copy other), (copy other, "{ann} release"))
     check_concurrent(first, second, reads: ["verify", "status"])
+  })
+}
+
+test "a lock on the store's folder holds up no command" with scenarios {
+  with_second_release_ready(() => {
+    (command, is_shared) = each(("{ann} release", true), ("verify", false))
+    _lock = main_host().run_function(() => io.lock("store/", shared: is_shared))
+    expect start_command(command).wait_for_exit(20s) == 0
   })
 }
 
