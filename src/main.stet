@@ -30,6 +30,10 @@ claim never uses files except [
   publishing.publish,
 ]
 
+// Only a command that writes takes a lock, so one that reads neither waits nor makes anyone wait.
+claim never uses FileControl.flock except [store.open_to_edit]
+claim never uses Disk.lock
+
 // Edits and approvals are only made in the name of the person whom sudo reported.
 claim before drafts.Draft.apply(_, _, editor, _) {
   last caller.identify returned person and person == editor
