@@ -14,6 +14,8 @@ None. The owner has settled those that were raised, and the answers are among th
 7. After any kill, the live release has a complete and matching approval record.
 8. A shared change that a ward keeps out stays in `status` until the ward's entry no longer keeps it
    out, or a table whose review showed it is released.
+9. An account that can only read the store can't delay anyone's command.
+10. Commands that run at once lose no edit or approval, and never show a mix of two states.
 
 ## Other rules
 - A person is a Linux account, as reported by sudo, and the store belongs to a service account.
@@ -68,4 +70,8 @@ None. The owner has settled those that were raised, and the answers are among th
 - A damaged store is never repaired or overwritten. Commands refuse it until it's restored.
 - A store is refused if anyone but its owner and root may write its folder, the draft, `releases` or
   the live release. The message names the first such path. Older releases aren't checked.
-- Commands wait their turn for the store's lock, with no time limit.
+- Edits, approvals and releases take turns, with no time limit. `show`, `status`, `review` and
+  `verify` wait for nobody. Each answers from one state that the store had while it ran, and never
+  reports damage just because an edit or a release is under way.
+- The first edit, approval or release makes the store's `lock` file, which only its owner can open.
+  If it's later opened to other accounts, those commands are refused until it's removed.

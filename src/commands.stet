@@ -8,7 +8,7 @@ import ./limits { Name }
 import ./problems
 import ./reports
 import ./sheets { Sheet }
-import ./store
+import ./store { State }
 import ./tables
 import ./drafts
 import ./changes
@@ -16,8 +16,7 @@ import ./changes
 pub fn apply(path: Path, action: Edit) -> Text {
   editor = caller.identify()
   opened = store.open_to_edit(path)
-  live = opened.load_live()
-  was = opened.load_draft(live)
+  State { draft: was, live } = opened.load()
   var draft = copy was
   draft.apply(action, editor, live) catch e { fail problems.refused(explain(e)) }
   opened.save_draft(draft)
@@ -48,8 +47,7 @@ pub fn import_csv(path: Path, scope: Scope) -> Text {
 }
 
 pub fn show(path: Path, scope: Scope, only_overrides: Bool) -> Text {
-  opened = store.open_to_read(path)
-  draft = opened.load_draft(opened.load_live())
+  draft = store.open_to_read(path).load().draft
   :ward(ward) = scope else return sheets.to_csv(tables.effective(draft.layers.common, Map()))
   overrides = draft.layers.wards.get(ward) else fail problems.refused(explain(:no_such_ward(ward)))
   if only_overrides { return sheets.to_csv(tables.effective(Map(), overrides)) }
@@ -57,9 +55,8 @@ pub fn show(path: Path, scope: Scope, only_overrides: Bool) -> Text {
 }
 
 pub fn status(path: Path) -> Text {
-  opened = store.open_to_read(path)
-  live = opened.load_live()
-  reports.status(opened.load_draft(live), live)
+  State { draft, live } = store.open_to_read(path).load()
+  reports.status(draft, live)
 }
 
 pub fn review(path: Path, ward: Name) -> Text {
@@ -74,9 +71,7 @@ pub fn review(path: Path, ward: Name) -> Text {
       }
   }
 
-  opened = store.open_to_read(path)
-  live = opened.load_live()
-  draft = opened.load_draft(live)
+  State { draft, live } = store.open_to_read(path).load()
   proposed = draft.layers.table_of(ward) else fail problems.refused(explain(:no_such_ward(ward)))
   overridden = kept_out.by_ward(draft.layers, ward, live)
   change = draft.pending.get(ward) else return reports.no_change(ward, overridden)
@@ -86,7 +81,7 @@ pub fn review(path: Path, ward: Name) -> Text {
 pub fn approve(path: Path, ward: Name, code: Str) -> Text {
   person = caller.identify()
   opened = store.open_to_edit(path)
-  var draft = opened.load_draft(opened.load_live())
+  var draft = opened.load().draft
   draft.approve(ward, person, code, Clock.now()) catch e {
     fail problems.refused(match e {
       drafts.NothingPending(_) => "{ward} has no change to approve"
@@ -101,8 +96,7 @@ pub fn approve(path: Path, ward: Name, code: Str) -> Text {
 pub fn release(path: Path) -> Text {
   person = caller.identify()
   opened = store.open_to_edit(path)
-  live = opened.load_live()
-  draft = opened.load_draft(live)
+  State { draft, live } = opened.load()
   next = draft.next_release(live)
   if next is some(ready) { opened.publish(ready, person, Clock.now()) }
   reports.released(draft, live, next)

@@ -284,7 +284,7 @@ test "a review shows the change from the live table to the draft's" with scenari
 test "nothing that a release rests on may be open to another account" with scenarios {
   with_second_release_ready(() => {
     entries = main_host().run_function(() => io.walk("store", _ => true))
-    names = entries.map(entry => entry.name).filter(name => name != ".keep" and name != "live")
+    names = entries.map(entry => entry.name).filter(name => name is not ".keep" | "live" | "lock")
     expect names.has("draft.json") and names.has("releases/000001/icu.csv")
     name = names[each(0..names.size)]
     main_host().run_function(() => {
@@ -303,6 +303,50 @@ test "nothing that a release rests on may be open to another account" with scena
     }
 
     if name != "draft.json" { expect run_command("verify") == refusal }
+  })
+}
+
+test "a lock that another account could hold is refused, and not waited for" with scenarios {
+  with_second_release_ready(() => {
+    before = ok("status")
+    _held = main_host().run_function(() => {
+      if each(0o640, 0o604, 0o620, 0o602, none) is some(mode) {
+        file_details.chmod("store/lock", mode)
+      } else {
+        file_details.chown("store/lock", 1001, none)
+      }
+
+      io.lock("store/lock")
+    })
+
+    for command in ["{ann} release", "{ann} add-ward er", "{cy} approve nicu x"] {
+      expect run_command(command)
+        == problem(1, "other accounts may open the store's lock file, so remove it")
+    }
+
+    expect ok("status") == before
+    scenarios.remove_file("store/lock")
+    expect ok("{ann} release").starts_with("Release 2 is live.\n")
+  })
+}
+
+test "a store with no lock file can be read, and writers take turns from the first" with scenarios {
+  with_second_release_ready(() => {
+    scenarios.remove_file("store/lock")
+    for reader in readers { _ = ok(reader) }
+    expect read_file("store/lock") is none
+    check_concurrent("{cy} {approval_of("nicu")}", "{ann} add-ward er", reads: ["status"])
+  })
+}
+
+test "a writer waits for its turn however long that takes, and a reader doesn't" with scenarios {
+  with_second_release_ready(() => {
+    before = ok("status")
+    var held: io.Lock? = main_host().run_function(() => io.lock("store/lock"))
+    waiting = start_command("{ann} release")
+    expect waiting.wait_for_exit(10m) is none and ok("status") == before
+    main_host().run_function(() => { _ = held.take() })
+    expect waiting.wait_for_exit(20s) == 0
   })
 }
 

@@ -27,10 +27,14 @@ fn number_of(name: Str) -> Size? {
   if number > 0 and folder_name(number) == name { number } else { none }
 }
 
+pub fn live_number(top: io.Folder) -> Size { linked_number(top, "live") else 0 }
+
 pub fn load_live(top: io.Folder) -> Release {
-  number = linked_number(top, "live") else 0
-  unfinished = linked_number(top, "next")
+  // A release may be under way, so keep this order. A folder that's listed had `next` before it,
+  // and if that link has gone when it's read, it has become `live`.
   names = top.list_names("releases") catch io.Error { reason: :missing, .. } { List<Text>() }
+  unfinished = linked_number(top, "next")
+  number = live_number(top)
   for name in names {
     if number_of("releases/{name}") is some(other) and other > number and other != unfinished {
       fail problems.damaged("release {other} was published, but live doesn't point to it")

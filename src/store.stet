@@ -1,4 +1,7 @@
 // The store's folder, its lock and the saved draft.
+//
+// Writers take turns by a lock that only the store's owner can open. Readers take none: the draft
+// and `live` are each replaced by one rename, and a published release never changes.
 import file_details
 import io
 import json
@@ -11,16 +14,21 @@ import ./publishing
 import ./releases { Release }
 
 const draft_file = "draft.json"
-const others_may_write = 0o022  // The group's bit also shows a right that an ACL gives.
+const next_draft_file = "draft.next"
+const lock_file = "lock"
 
-// The lock is held for as long as the Store is, and the kernel frees it if the process is killed.
-pub type Store { folder: io.Folder, owner: Int, lock: io.Lock }
+// The group's bits also show the rights that an ACL gives.
+const others_may_write = 0o022
+const others_may_open = 0o066
+
+// A writer's lock is held for as long as its Store is, and the kernel frees it if the process is
+// killed.
+pub type Store { folder: io.Folder, owner: Int, lock: io.File? }
 
 pub fn open_to_read(path: Path) -> Store {
   folder = io.Folder.open_to_read(path)
   owner = owner_of(folder)
-  lock = folder.lock(shared: true)
-  Store { folder, owner, lock }
+  Store { folder, owner, lock: none }
 }
 
 pub fn open_to_edit(path: Path) -> Store {
@@ -33,11 +41,27 @@ pub fn open_to_edit(path: Path) -> Store {
   // Whatever the caller's own umask is, everyone may read what's saved. A default ACL overrides any
   // umask, so each file and folder is also made with a mode that lets nobody else write it.
   _ = ProcessControl.umask(0o022)
-  lock = folder.lock()
+  lock = wait_for_turn(folder, owner)
 
   // A command that was killed may have left a rename that a power cut could still undo.
   folder.sync()
   Store { folder, owner, lock }
+}
+
+// Whoever can open a file can lock it, and may still have it open after a chmod. So a lock that has
+// been left open to others is refused, and never waited for.
+fn wait_for_turn(folder: io.Folder, owner: Int) -> io.File {
+  file = folder.open_to_write(lock_file, mode: 0o600, durable: false)
+  if is_open_to_others(file_details.metadata_of(file), others_may_open, owner) {
+    fail problems.refused("other accounts may open the store's {lock_file} file, so remove it")
+  }
+
+  file.lock()
+  file
+}
+
+fn is_open_to_others(metadata: unix.Metadata, rights: Int, owner: Int) -> Bool {
+  (metadata.mode & rights) != 0 or (metadata.user != owner and metadata.user != 0)
 }
 
 // Fails if anyone else may write the folder, since they could forge approvals.
@@ -53,21 +77,30 @@ fn owner_of(folder: io.Folder) -> Int {
 // Fails if anyone but the store's owner and root may write this file or folder in it.
 fn Store.check_writers(self, path: Str) {
   metadata = file_details.metadata_in(@folder, path) else return
-  if (metadata.mode & others_may_write) != 0 or (metadata.user != @owner and metadata.user != 0) {
+  if is_open_to_others(metadata, others_may_write, @owner) {
     fail problems.refused("the store's {path} must be writable only by the store's owner")
   }
 }
 
-pub fn Store.load_draft(self, live: Release) -> Draft {
-  claim if succeeds { result.has_every_editor(live) }
+// A draft, and the release that was live when it was read.
+pub data State { draft: Draft, live: Release }
+
+pub fn Store.load(self) -> State {
+  claim if succeeds { result.draft.has_every_editor(result.live) }
   claim if succeeds {
-    every ward: Name { result.matches_live(ward, live) }
+    every ward: Name { result.draft.matches_live(ward, result.live) }
   }
 
-  var draft = @read_draft()
-  draft.reconcile(live) catch e { fail mismatched(e.ward) }
-  draft.check_editors(live) catch e { fail mismatched(e.ward) }
-  draft
+  loop {
+    live = @load_live()
+    var draft = @read_draft()
+
+    // `live` only moves forward, so if it hasn't moved, the draft was read under that release.
+    if publishing.live_number(@folder) != live.number { continue }
+    draft.reconcile(live) catch e { fail mismatched(e.ward) }
+    draft.check_editors(live) catch e { fail mismatched(e.ward) }
+    return State { draft, live }
+  }
 }
 
 fn mismatched(ward: Str) -> problems.Problem {
@@ -80,8 +113,12 @@ fn Store.read_draft(self) -> Draft {
   json.decode_saved<Draft>(saved) catch e { fail problems.damaged("{draft_file}: {e}") }
 }
 
+// `Folder.save` won't do, since it fails while a reader has locked the file that a killed save
+// left.
 pub fn Store.save_draft(self, draft: Draft) {
-  @folder.save(draft_file, json.encode(draft), mode: 0o644)
+  @folder.remove(next_draft_file, durable: false)
+  @folder.stage(draft_file, json.encode(draft), at: next_draft_file, mode: 0o644)
+  @folder.rename(next_draft_file, draft_file)
 }
 
 pub fn Store.load_live(self) -> Release {

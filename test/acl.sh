@@ -19,3 +19,4 @@ as ann add-ward icu
 approve_by_two icu
 as ann release
 test "$(stat -Lc %a store/draft.json store/releases store/live store/live/* | xargs)" = '644 755 755 444 444'
+test "$(stat -c %a store/lock)" = 600

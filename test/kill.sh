@@ -39,7 +39,7 @@ for call in $calls; do
     as bob release > out
     test "$(live_warnings)" = 99
     test "$(echo store/* store/releases/*)" = \
-      'store/draft.json store/live store/releases store/releases/000001 store/releases/000002'
+      'store/draft.json store/live store/lock store/releases store/releases/000001 store/releases/000002'
     turn=$((turn + 1))
   done
 done
