@@ -529,7 +529,8 @@ test "a suspended reader holds up nobody, and then answers from one real state" 
   with_second_release_ready(() => {
     reader = readers[each(0..readers.size)]
     before = ok(reader)
-    is_halfway = each(false, true)
+    release_begins = each("before the reader", "in the pause, and stops halfway", "in the pause")
+    if release_begins == "before the reader" { main_host().run_function(() => begin_release()) }
     operation = each(1..=60)
     (answer, later_answers) = sim.pause_at_file_operation(
       operation,
@@ -538,7 +539,7 @@ test "a suspended reader holds up nobody, and then answers from one real state" 
       _ => {
         var answers = List<Text>()
         started = Clock.now()
-        if is_halfway {
+        if release_begins == "in the pause, and stops halfway" {
           main_host().run_function(() => begin_release())
         } else {
           write_in_turn(() => answers.push(ok(reader)))
