@@ -26,3 +26,11 @@ check_hashes
 "$PROGRAM" show ward-2 | cmp - store/live/ward-2.csv
 test "$(grep -c ',5000$' "store/live/$longest.csv")" = 3000
 test "$("$PROGRAM" status | grep -c 'same as live')" = 2
+
+# Every ward keeps out a tightening of every drug.
+for ward in $(seq -f ward-%g 59) "$longest"; do entries 3000 7000 | as ann import "$ward" > out; done
+entries 3000 3500 | as ann import shared > out
+test "$("$PROGRAM" status | grep -c 'overrides a shared change')" = 180000
+approve_by_two ward-2
+test "$("$PROGRAM" review ward-2 | grep -c 'overrides a shared change')" = 3000
+test "$(as ann release | grep -c 'overrides a shared change')" = 180000
