@@ -1,7 +1,9 @@
 # Notes
 
 ## Open questions about the spec
-None. The owner has settled those that were raised, and the answers are among the rules below.
+- **Does a review from before the upgrade count for rule 8?** Earlier versions didn't show what a ward
+  keeps out. Here a table that was approved under one keeps its approvals, since the lines void
+  nothing, and releasing it clears its lines like any other's. They're in `status` until then.
 
 ## Rules that must always hold
 1. No changed table goes live unless two different people, neither of them its editor, approved its

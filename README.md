@@ -35,6 +35,14 @@ cat "$PUMP_LIMITS_STORE/live/nicu.csv"
 a rule refuses the command, 2 for bad input, and 3 for a damaged store or a failed file operation.
 After a 3 or a kill, the command has happened wholly or not at all, and `status` shows which.
 
+An override can keep a shared change from a ward with no approval, since that ward's table stays as it
+is. If the override allows more than the shared entry now does, `status`, `review` and `release` say so:
+
+    nicu: own zorvex (set by dee) overrides a shared change
+
+The line blocks nothing. It stays until the override is unset or no longer wider, or until a table
+that was drafted since the shared change is released for that ward. NOTES.md has the exact rule.
+
 ## Install it
 Give the folder /var/lib/pump-limits, with mode 755, to a service account, and let staff run just
 this program as that account:
@@ -43,15 +51,19 @@ this program as that account:
 
 Staff then write `sudo -u pump-limits pump-limits approve …`. sudo tells the program who they are,
 and they can't write the files themselves. Don't give them `SETENV`. Commands that only read need no
-sudo. Root and the service account are trusted: the evidence is hashed, but it isn't signed.
+sudo, and never wait or make anyone wait. Root and the service account are trusted: the evidence is
+hashed, but it isn't signed.
 
     draft.json            the entries, and the changes that are waiting
     releases/000001/      WARD.csv for each ward, and evidence.json: hashes, editors and approvals
     live                  a link to the live release
+    lock                  empty, and only the owner can open it: writers take turns by it
 
 Whatever feeds the pumps should follow `live` once, and then read that folder, which never changes.
 Back up and restore the store as a whole, with its owner and modes. It's refused if others may write
-the draft or the live release.
+the draft or the live release. A backup may leave out `lock`, which is made again. If others can open
+it, edits, approvals and releases are refused until it's removed. Upgrade while no command is running,
+since versions from before that file took turns by another lock.
 
 ## What's proved
 The proofs cover calls that return, and trust the standard library.
@@ -82,6 +94,14 @@ The proofs cover calls that return, and trust the standard library.
 - A review compares the two tables whose hashes are in the change, the right way round. The
   differences that are worked out are complete, real and exact.
 
+**Shared changes that a ward keeps out**
+- The list that's worked out for a ward has every drug that it keeps out and no other, each with the
+  author of the ward's entry. An entry counts as wider just when its unit differs, or it would allow
+  a dose, or pass one without a warning, that the shared entry wouldn't.
+- An edit lists each wider override of a shared entry that it changes, and takes none off the list
+  while it's still wider. A release only takes one off by publishing that ward's approved change,
+  drafted since the shared edit. That its review showed the line is only tested.
+
 **Releases**
 - The next release has the draft's table for each ward with two approvals, and every other ward's
   table and evidence stay as they were. No command publishes any other release.
@@ -96,11 +116,16 @@ The proofs cover calls that return, and trust the standard library.
   That's simulated at each file operation, and the built program is also killed at its system calls.
 - **Tested:** whole histories. The proofs take one command at a time, and believe the saved author of
   each entry. Runs of up to four steps on one drug, with new wards and releases among them, are
-  searched for someone approving their own change. Random runs of the real commands, through their
-  saved files, are compared with a plain model. Only that and the examples show that nobody is made
-  an editor without cause, and that an edit conflicts with an approval only as NOTES.md says.
+  searched for someone approving their own change, and runs of up to six for a shared change that's
+  kept out unseen. Random runs of the real commands, through their saved files, are compared with a
+  plain model. Only that and the examples show that nobody is made an editor without cause, and that
+  an edit conflicts with an approval only as NOTES.md says.
 - **Tested:** that each command gives the rules what was saved, and then saves or publishes their
   answer. The proofs would allow a command that saved the old draft, or published nothing.
+- **Tested:** that a reader delays nobody, with every lock held that it could take, and that it
+  answers from one real state when it's suspended at any file operation. The compiler checks that
+  only the code which opens the store for writing takes a lock. The tests find what a reader could
+  open from the files' modes, and don't run as a second account.
 - **Tested:** commands that run at once, identifying the caller, the store's permissions, reading
   numbers, CSV and JSON, writing the draft and the evidence, and all printed text, including a review's.
 - **Tested:** that different tables have different files, and that a code depends on the ward, the
@@ -109,7 +134,8 @@ The proofs cover calls that return, and trust the standard library.
   that each draft table is either the live one or the one that's up for approval, and that each
   change names the recent authors of its entries. The proofs about reviews and releases rely on that.
 - **Not covered:** a change that was already waiting when this program replaced an earlier version.
-  It keeps the editors that it had, which may be too few, so check those by hand.
+  It keeps the editors that it had, which may be too few, so check those by hand. It may also have
+  been approved before reviews showed what a ward keeps out, so read `status` before releasing it.
 - **Not tested:** sudo itself. The tests set its two variables by hand.
 
 With 3,000 drugs in 60 wards, a command takes 0.1 to 0.5 s, or 1.5 s if it changes every entry.
