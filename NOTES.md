@@ -1,9 +1,7 @@
 # Notes
 
 ## Open questions about the spec
-- **Does a review from before the upgrade count for rule 8?** Earlier versions didn't show what a ward
-  keeps out. Here a table that was approved under one keeps its approvals, since the lines void
-  nothing, and releasing it clears its lines like any other's. They're in `status` until then.
+None.
 
 ## Rules that must always hold
 1. No changed table goes live unless two different people, neither of them its editor, approved its
@@ -18,6 +16,9 @@
    out, or a table whose review showed it is released.
 9. An account that can only read the store can't delay anyone's command.
 10. Commands that run at once lose no edit or approval, and never show a mix of two states.
+11. `approve-all` approves only changes whose every difference was shown, under that ward's name, by
+    the `review-all` that gave its code.
+12. After a kill or a failure, `approve-all` has recorded all of its approvals or none.
 
 ## Other rules
 - A person is a Linux account, as reported by sudo, and the store belongs to a service account.
@@ -51,6 +52,26 @@
 - Each change that's kept out gets a line that names the author of the ward's entry. `status` and
   `release` end with those that remain, by ward and then drug. `review` has its ward's just before
   "To approve:", or after "same as live". The lines void nothing and block nothing.
+- A review from before those lines existed counts for rule 8. A table that was approved under one
+  keeps its approvals, and releasing it clears its lines.
+- `review-all` covers the named wards, even those that are ready to release, or else every ward that
+  still needs an approval. It prints their `status` lines, which of them have no live table, the
+  blocks, what's kept out and the command that approves them. What's kept out is listed for the named
+  wards, or else for all wards, even after "Nothing to review." Wards are always in order of name.
+- A block is one difference from the live table. Wards share it just when the drug, the live values,
+  the proposed values and `own` or `shared` all agree. A removal is neither `own` nor `shared`. A
+  changed entry is `wider` if it has another unit, a lower minimum or a higher maximum than the live
+  one, hard or warning. Blocks are sorted by drug, and then by first ward.
+- The code of several wards is the SHA-256, in lower-case hex, of their own codes in order of ward,
+  each followed by a newline. So it outlasts whatever leaves those alone: other people's approvals,
+  edits of other wards, and an override with the shared values, which only swaps `own` and `shared`.
+- `approve-all` approves nothing unless its code is that of just the named wards' present changes,
+  even if the ward that's been edited would be skipped. Otherwise it gives an ordinary approval to
+  each ward where `approve` would, and skips those that the caller has edited or already approved.
+  If it would skip them all, it's refused, with the reason for each.
+- Both refuse a named ward that doesn't exist or has no change, with exit 1. As in `review`, `shared`
+  counts as a ward that doesn't exist. A repeated or malformed name is exit 2, and so is
+  `approve-all` with no ward.
 - A warning limit may equal a hard limit.
 - A ward that has been released can't be removed.
 - A voided approval stays void, even if the table is changed back.
@@ -72,8 +93,8 @@
 - A damaged store is never repaired or overwritten. Commands refuse it until it's restored.
 - A store is refused if anyone but its owner and root may write its folder, the draft, `releases` or
   the live release. The message names the first such path. Older releases aren't checked.
-- Edits, approvals and releases take turns, with no time limit. `show`, `status`, `review` and
-  `verify` wait for nobody. Each answers from one state that the store had while it ran, and never
-  reports damage just because an edit or a release is under way.
+- Edits, approvals and releases take turns, with no time limit. `show`, `status`, `review`,
+  `review-all` and `verify` wait for nobody. Each answers from one state that the store had while it
+  ran, and never reports damage just because an edit or a release is under way.
 - The first edit, approval or release makes the store's `lock` file, which only its owner can open.
   If it's later opened to other accounts, those commands are refused until it's removed.
