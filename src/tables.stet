@@ -47,6 +47,11 @@ pub fn effective(common: Layer, overrides: Layer) -> Table {
 // A drug that was added has no `was`, and one that was removed has no `now`.
 pub data Difference { drug: Name, was: Limits?, now: Limits? }
 
+// Returns whether a changed entry allows more than it did. One that's added or removed never does.
+pub fn Difference.is_wider(self) -> Bool {
+  @was is some(was) and @now is some(now) and not now.is_within(was)
+}
+
 // Returns the differences in order of the drugs' names.
 pub fn differences(was: Table, now: Table) -> List<Difference> {
   // No difference is left out.

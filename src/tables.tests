@@ -28,3 +28,23 @@ test "a change of unit alone is a difference" {
   now["zorvex"] = limits.parse_row(["zorvex", "mcg/h", "0", "0", "0", "5"]).limits
   expect differences(table_of("zorvex", 5), now).size == 1
 }
+
+test "a change is wider if it has another unit, or any limit moves outward" {
+  was = limits.parse_row(["zorvex", "mg/h", "1", "3", "8", "10"]).limits
+  for (fields, is_wider) in [
+    ("mcg/h 1 3 8 10", true),
+    ("mg/h 0.999999 3 8 10", true),
+    ("mg/h 1 2 8 10", true),
+    ("mg/h 1 3 9 10", true),
+    ("mg/h 1 3 8 10.000001", true),
+    ("mg/h 2 4 7 11", true),
+    ("mg/h 2 4 7 9", false),
+    ("mg/h 1 3 8 9", false),
+  ] {
+    now = limits.parse_row("zorvex {fields}".words().map(word => Text(word))).limits
+    expect Difference { drug: "zorvex", was, now }.is_wider() == is_wider
+  }
+
+  expect not Difference { drug: "zorvex", was: none, now: was }.is_wider()
+  expect not Difference { drug: "zorvex", was, now: none }.is_wider()
+}
