@@ -1,6 +1,8 @@
 // What each command does. Each returns its output, so that the store's lock is free again before
 // anything is printed, and a pager can't hold up other people.
 import io
+import ./batches
+import ./blocks
 import ./caller
 import ./kept_out
 import ./layers { BadEdit, Edit, Scope }
@@ -76,6 +78,23 @@ pub fn review(path: Path, ward: Name) -> Text {
   overridden = kept_out.by_ward(draft.layers, ward, live)
   change = draft.pending.get(ward) else return reports.no_change(ward, overridden)
   reports.review(change, live.wards.get(ward)?.sheet.rows else Map(), proposed, overridden)
+}
+
+pub fn review_all(path: Path, named: [Name]) -> Text {
+  State { draft, live } = store.open_to_read(path).load()
+  wards = if named.is_empty() { batches.needing_approval(draft).sorted() } else { named.sorted() }
+  code = batches.code_of(draft, wards) catch e { fail no_change(draft, e.ward, "review") }
+
+  // A ward with no change can keep a shared one out too, so it's listed unless others were named.
+  listed = if named.is_empty() { draft.layers.wards.keys().sorted() } else { copy wards }
+  overridden = listed.flat_map(ward => kept_out.by_ward(draft.layers, ward, live))
+  if wards.is_empty() { return reports.nothing_to_review(overridden) }
+  reports.review_all(draft, wards, blocks.gather(draft.layers, wards, live), overridden, code)
+}
+
+fn no_change(draft: drafts.Draft, ward: Name, verb: Str) -> problems.Problem {
+  if not draft.layers.wards.has(ward) { return problems.refused(explain(:no_such_ward(ward))) }
+  problems.refused("{ward} has no change to {verb}")
 }
 
 pub fn approve(path: Path, ward: Name, code: Str) -> Text {

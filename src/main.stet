@@ -62,6 +62,7 @@ type Command =
   | show(place: Name, Show)          // print the draft's effective table as CSV
   | status                           // say which wards have changes, and who has approved them
   | review(ward: Name)               // show how a ward's table differs from the live one
+  | review_all(wards: Wards)         // review these wards, or all that need an approval, at once
   | approve(ward: Name, code: Text)  // approve the change whose review ended with this code
   | release                          // publish every table that has two approvals
   | verify                           // check the live tables against their approval record
@@ -74,6 +75,8 @@ data Show {
 
 // WARD.csv has to fit in the 255 bytes of a file's name.
 type WardName = Name where it != "shared" and it.size <= 251, "can't be shared, or over 251 bytes"
+
+type Wards = List<Name> where Set.of(it).size == it.size, "can't name a ward twice"
 
 fn scope_of(place: Name) -> Scope {
   if place == "shared" { :common } else { :ward(place) }
@@ -93,6 +96,7 @@ fn run(command: Command) -> Text {
     :show(place, options) => commands.show(path, scope_of(place), options.overrides)
     :status => commands.status(path)
     :review(ward) => commands.review(path, ward)
+    :review_all(wards) => commands.review_all(path, wards)
     :approve(ward, code) => commands.approve(path, ward, code)
     :release => commands.release(path)
     :verify => commands.verify(path)

@@ -464,7 +464,7 @@ test "a lock on the store's folder holds up no command" with scenarios {
   })
 }
 
-const readers: List<Text> = ["show icu", "status", "review icu", "verify"]
+const readers: List<Text> = ["show icu", "status", "review icu", "review-all", "verify"]
 
 // Takes each kind of lock on everything in the store that its owner isn't alone in reading.
 fn lock_as_reader(is_shared: Bool) -> (List<io.Lock>, List<io.File>) {
@@ -703,6 +703,154 @@ test "what's kept out is listed last, by ward and then by drug" with scenarios {
       """
     for command in ["status", "{ann} release"] {
       expect ok(command).ends_with("needs 2 more approvals (edited by ann, bob)\n{lines}")
+    }
+  })
+}
+
+// The program wrote this draft before it had `review-all`. No ward is live. icu has its own ambrel,
+// with the shared values, and nicu has a wider zorvex.
+const three_wards_draft: [u8] = embed "samples/three-wards-draft.json"
+
+fn with_three_wards(scene: fn()) {
+  with_empty_store(() => {
+    write_file("store/draft.json", three_wards_draft)
+    scene()
+  })
+}
+
+test "a review of all wards shows each difference once, under the wards that have it"
+    with scenarios {
+  with_three_wards(() => {
+    expect ok("review-all") == """
+      er: needs 2 more approvals (edited by ann)
+      icu: needs 2 more approvals (edited by ann, eve)
+      nicu: needs 2 more approvals (edited by ann, dee)
+      First table: er, icu, nicu
+
+      added ambrel in er, nicu (shared)
+        unit      mL/h
+        hard_min  0
+        warn_min  5
+        warn_max  50
+        hard_max  100
+      added ambrel in icu (own)
+        unit      mL/h
+        hard_min  0
+        warn_min  5
+        warn_max  50
+        hard_max  100
+      added zorvex in er, icu (shared)
+        unit      mg/h
+        hard_min  1
+        warn_min  2
+        warn_max  8
+        hard_max  10
+      added zorvex in nicu (own)
+        unit      mg/h
+        hard_min  1
+        warn_min  2
+        warn_max  80
+        hard_max  100
+
+      nicu: own zorvex (set by dee) overrides a shared change
+      To approve: approve-all 1160d340235dd19ae3db62dd12bc386c53be190ae0886ba22519e0a0e7054070 er icu nicu
+
+      """
+    expect ok("review-all nicu er icu") == ok("review-all")
+  })
+}
+
+// The command that a review of several wards ends with.
+fn approval_of_all(wards: Str = "") -> Text {
+  (_, command) = ok("review-all {wards}").cut_text("To approve: ")
+  Text((command else panic("a change is pending")).trim())
+}
+
+test "a removal has no source, and a drug's blocks are in order of first ward" with scenarios {
+  with_wide_limit_live(() => {
+    _ = ok("{ann} add-ward er")
+    _ = ok("{dee} set er zorvex mg/h 1 2 3 4")
+    _ = ok("{ann} unset shared zorvex")
+    expect ok("review-all") == """
+      er: needs 2 more approvals (edited by ann, dee)
+      icu: needs 2 more approvals (edited by ann)
+      nicu: needs 2 more approvals (edited by ann)
+      First table: er
+
+      added zorvex in er (own)
+        unit      mg/h
+        hard_min  1
+        warn_min  2
+        warn_max  3
+        hard_max  4
+      removed zorvex in icu, nicu
+        unit      mg/h
+        hard_min  1
+        warn_min  2
+        warn_max  80
+        hard_max  100
+
+      er: own zorvex (set by dee) overrides a shared change
+      To approve: {approval_of_all()}
+
+      """
+  })
+}
+
+test "a ward that's ready is only reviewed by name" with scenarios {
+  with_second_release_ready(() => {
+    expect ok("review-all") == ok("review-all nicu")
+    expect ok("review-all nicu icu") == """
+      icu: ready to release (edited by ann; approved by bob, cy)
+      nicu: needs 1 more approval (edited by ann; approved by bob)
+
+      changed ambrel in icu, nicu (shared, wider)
+        unit      mL/h
+        hard_min  0
+        warn_min  5
+        warn_max  50 -> 60
+        hard_max  100
+
+      To approve: {approval_of_all("icu nicu")}
+
+      """
+  })
+}
+
+test "what any ward keeps out is shown, unless others were named" with scenarios {
+  with_wide_limit_live(() => {
+    expect ok("review-all") == "Nothing to review.\n"
+    line = kept_out_by_dee(["zorvex"])
+    _ = ok("{dee} set nicu zorvex mg/h 1 2 80 100")
+    _ = ok("{ann} set shared zorvex mg/h 1 2 8 10")
+    approval = "To approve: {approval_of_all("icu")}\n"
+    expect ok("review-all").ends_with("100 -> 10\n\n{line}{approval}")
+    expect ok("review-all icu").ends_with("100 -> 10\n\n{approval}")
+    approve_by_two("icu")
+    expect ok("review-all") == "Nothing to review.\n{line}"
+  })
+}
+
+test "an empty first table is reviewed with no blocks" with scenarios {
+  with_empty_store(() => {
+    expect ok("review-all") == "Nothing to review.\n"
+    _ = ok("{ann} add-ward er")
+    expect ok("review-all")
+      == "er: needs 2 more approvals (edited by ann)\nFirst table: er\n\n\nTo approve: {approval_of_all()}\n"
+  })
+}
+
+test "each ward that's named has to have a change, and be named once" with scenarios {
+  with_wide_limit_live(() => {
+    _ = ok("{ann} set icu zorvex mg/h 1 2 3 4")
+    expect run_command("review-all icu nicu") == problem(1, "nicu has no change to review")
+    for ward in ["er", "shared"] {
+      expect run_command("review-all icu {ward}") == problem(1, "there's no ward called {ward}")
+    }
+
+    for wards in ["icu icu", "icu nicu icu", "er er", "icu ICU", "../x"] {
+      ran = run_command("review-all {wards}")
+      expect ran.exit_code == 2 and ran.stdout == ""
     }
   })
 }

@@ -1,8 +1,9 @@
 // The text that the commands print.
+import ./blocks { Block, Blocks }
 import ./changes { Change, Person }
 import ./drafts { Draft }
 import ./kept_out { KeptOut }
-import ./limits
+import ./limits { Name }
 import ./releases { Release }
 import ./sheets { Table }
 import ./tables { Difference }
@@ -97,8 +98,45 @@ pub fn review(change: Change, live: Table, proposed: Table, overridden: [KeptOut
   "{text}{warnings(overridden)}To approve: approve {ward} {change.proposal.code()}\n"
 }
 
+pub fn nothing_to_review(overridden: [KeptOut]) -> Text {
+  "Nothing to review.\n{warnings(overridden)}"
+}
+
+// Shows a reviewer each of these wards' differences once, and how to approve just those.
+pub fn review_all(
+  draft: Draft,
+  wards: [Name],
+  found: Blocks,
+  overridden: [KeptOut],
+  code: Str,
+) -> Text {
+  var text = ""
+  for ward in wards { text.add("{ward}: {progress(draft.pending[ward])}\n") }
+  first_tables = wards.filter(ward => draft.pending[ward].proposal.replaces is none)
+  if not first_tables.is_empty() { text.add("First table: {first_tables.join(", ")}\n") }
+
+  text.add("\n")
+  var entries = found.entry_list()
+  entries.sort_by(entry => (entry.key.difference.drug[..], entry.value[0][..]))
+  for entry in entries {
+    text.add(describe(entry.key.difference, " in {entry.value.join(", ")}{labels(entry.key)}"))
+  }
+
+  "{text}\n{warnings(overridden)}To approve: approve-all {code} {wards.join(" ")}\n"
+}
+
+fn labels(block: Block) -> Text {
+  source = match block.source {
+    some(:own) => "own"
+    some(:common) => "shared"
+    none => return ""
+  }
+
+  if block.difference.is_wider() { " ({source}, wider)" } else { " ({source})" }
+}
+
 // A changed entry shows all of its fields, since a number means nothing without its unit.
-fn describe(difference: Difference) -> Text {
+fn describe(difference: Difference, after_drug: Str = "") -> Text {
   (verb, fields) = match (difference.was, difference.now) {
     (some(was), some(now)) => ("changed", compare(was.cells(), now.cells()))
     (none, some(now)) => ("added", now.cells())
@@ -106,7 +144,7 @@ fn describe(difference: Difference) -> Text {
     (none, none) => panic("a difference has at least one side")
   }
 
-  var text = "{verb} {difference.drug}\n"
+  var text = "{verb} {difference.drug}{after_drug}\n"
   for index, field in fields {
     text.add("  {limits.field_names[index].pad_end(10)}{field}\n")
   }
