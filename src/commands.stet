@@ -112,6 +112,33 @@ pub fn approve(path: Path, ward: Name, code: Str) -> Text {
   "{ward}: {reports.progress(draft.pending[ward])}\n"
 }
 
+// The draft is saved once, so a kill leaves all of the approvals or none.
+pub fn approve_all(path: Path, named: [Name], code: Str) -> Text {
+  person = caller.identify()
+  opened = store.open_to_edit(path)
+  var draft = opened.load().draft
+  wards = named.sorted()
+  skipped = batches.approve(edit draft, wards, person, code, Clock.now()) catch e {
+    fail match e {
+      drafts.NothingPending(missing) => no_change(draft, missing.ward, "approve")
+      batches.Refusal(refusal) => problems.refused(explain_refusal(refusal))
+    }
+  }
+
+  opened.save_draft(draft)
+  reports.approvals(draft, wards, skipped)
+}
+
+fn explain_refusal(refusal: batches.Refusal) -> Text {
+  match refusal {
+    :wrong_code => "that isn't the code of just those wards' current changes, so review them again"
+    :all_skipped(skipped) => {
+      reasons = skipped.map((ward, skip) => "{ward} ({skip.message})")
+      "every ward would be skipped: {reasons.join(", ")}"
+    }
+  }
+}
+
 pub fn release(path: Path) -> Text {
   person = caller.identify()
   opened = store.open_to_edit(path)

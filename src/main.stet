@@ -64,8 +64,10 @@ type Command =
   | review(ward: Name)               // show how a ward's table differs from the live one
   | review_all(wards: Wards)         // review these wards, or all that need an approval, at once
   | approve(ward: Name, code: Text)  // approve the change whose review ended with this code
-  | release                          // publish every table that has two approvals
-  | verify                           // check the live tables against their approval record
+  // approve the changes whose review-all ended with this code
+  | approve_all(code: Text, wards: SomeWards)
+  | release  // publish every table that has two approvals
+  | verify   // check the live tables against their approval record
 
 Command is cli.Cli { import_csv as "import" }
 
@@ -77,6 +79,7 @@ data Show {
 type WardName = Name where it != "shared" and it.size <= 251, "can't be shared, or over 251 bytes"
 
 type Wards = List<Name> where Set.of(it).size == it.size, "can't name a ward twice"
+type SomeWards = Wards where it.size > 0
 
 fn scope_of(place: Name) -> Scope {
   if place == "shared" { :common } else { :ward(place) }
@@ -98,6 +101,7 @@ fn run(command: Command) -> Text {
     :review(ward) => commands.review(path, ward)
     :review_all(wards) => commands.review_all(path, wards)
     :approve(ward, code) => commands.approve(path, ward, code)
+    :approve_all(code, wards) => commands.approve_all(path, wards, code)
     :release => commands.release(path)
     :verify => commands.verify(path)
   }

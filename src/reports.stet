@@ -1,4 +1,5 @@
 // The text that the commands print.
+import ./batches { Skip }
 import ./blocks { Block, Blocks }
 import ./changes { Change, Person }
 import ./drafts { Draft }
@@ -154,6 +155,20 @@ fn describe(difference: Difference, after_drug: Str = "") -> Text {
 
 fn compare(was: [Text], now: [Text]) -> List<Text> {
   List.filled_by(was.size, i => if was[i] == now[i] { was[i] } else { "{was[i]} -> {now[i]}" })
+}
+
+// Says how each of these wards stands after an approval of them all, or why it was skipped.
+pub fn approvals(draft: Draft, wards: [Name], skipped: Map<Name, Skip>) -> Text {
+  var text = ""
+  for ward in wards {
+    if skipped.get(ward) is some(skip) {
+      text.add("{ward}: skipped, {skip.message}\n")
+    } else {
+      text.add("{ward}: {progress(draft.pending[ward])}\n")
+    }
+  }
+
+  text
 }
 
 // Says which wards a release changed, which changes it left out, and what's still kept out.
