@@ -1035,6 +1035,24 @@ test "approvals of many wards leave the same evidence as those of one" with scen
   })
 }
 
+test "whatever fails, many wards' approvals are all saved or none is" with scenarios {
+  with_three_wards(() => check_all_or_nothing("{bob} {approval_of_all()}", reads: ["status"]))
+}
+
+test "approving many wards and any other command act as if one ran after the other" with scenarios {
+  with_second_release_ready(() => {
+    approval = approval_of_all("icu nicu")
+    other = each(
+      "{cy} {approval}",
+      "{dee} {approval_of("nicu")}",
+      "{ann} set nicu zorvex mg/h 1 2 3 4",
+      "{ann} release",
+      "review-all icu nicu",
+    )
+    check_concurrent("{dee} {approval}", other, reads: ["status"])
+  })
+}
+
 // The real commands, which keep nothing between them but the saved files.
 type Commands {}
 

@@ -17,6 +17,9 @@ approve_by_two() {
   as cy approve "$1" "$code" > /dev/null
 }
 
+# Prints the command that approves these wards, or all that need an approval.
+approval_of_all() { "$PROGRAM" review-all "$@" | sed -n 's/^To approve: //p'; }
+
 # Checks the live tables against their evidence with other people's tools.
 check_hashes() {
   sed -n 's/.*"ward": "\(.*\)".*/\1.csv/p; s/.*"contents": "\(.*\)".*/\1/p' store/live/evidence.json \

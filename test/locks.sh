@@ -30,5 +30,5 @@ grep -q 'killed by SIGKILL' trace
 
 locked set shared zorvex mg/h 1 2 3 4
 approve_by_two icu
-for command in 'show icu' status 'review icu' release verify; do locked $command; done
+for command in 'show icu' status 'review icu' review-all release verify; do locked $command; done
 grep -x zorvex,mg/h,1,2,3,4 store/live/icu.csv
