@@ -1,11 +1,29 @@
 // Several wards' changes, which are reviewed together and approved by one code.
+import ./blocks { Blocks }
 import ./changes { NotApproved, Person }
 import ./drafts { Draft, NothingPending }
+import ./kept_out { KeptOut }
 import ./limits { Name }
+import ./releases { Release }
 import ./sheets { Digest }
 
-pub fn needing_approval(draft: Draft) -> List<Name> {
-  draft.pending.keys().filter(ward => not draft.pending[ward].has_enough_approvals())
+// What a reviewer is shown. The wards are in order of name.
+pub data Review { wards: List<Name>, blocks: Blocks, overridden: List<KeptOut>, code: Digest }
+
+// Reviews the named wards, or if none is named, every ward that still needs an approval.
+pub fn review(draft: Draft, named: [Name], live: Release) -> Review {
+  wards = if named.is_empty() {
+    draft.pending.keys().filter(ward => not draft.pending[ward].has_enough_approvals()).sorted()
+  } else {
+    named.sorted()
+  }
+
+  code = code_of(draft, wards)
+
+  // A ward with no change can keep a shared one out too, so it's listed unless others were named.
+  listed = if named.is_empty() { draft.layers.wards.keys().sorted() } else { named.sorted() }
+  overridden = listed.flat_map(ward => kept_out.by_ward(draft.layers, ward, live))
+  Review { blocks: blocks.gather(draft.layers, wards, live), wards, overridden, code }
 }
 
 // Returns the code of these wards' present changes, in whatever order they're named.

@@ -2,7 +2,6 @@
 // anything is printed, and a pager can't hold up other people.
 import io
 import ./batches
-import ./blocks
 import ./caller
 import ./kept_out
 import ./layers { BadEdit, Edit, Scope }
@@ -82,14 +81,8 @@ pub fn review(path: Path, ward: Name) -> Text {
 
 pub fn review_all(path: Path, named: [Name]) -> Text {
   State { draft, live } = store.open_to_read(path).load()
-  wards = if named.is_empty() { batches.needing_approval(draft).sorted() } else { named.sorted() }
-  code = batches.code_of(draft, wards) catch e { fail no_change(draft, e.ward, "review") }
-
-  // A ward with no change can keep a shared one out too, so it's listed unless others were named.
-  listed = if named.is_empty() { draft.layers.wards.keys().sorted() } else { copy wards }
-  overridden = listed.flat_map(ward => kept_out.by_ward(draft.layers, ward, live))
-  if wards.is_empty() { return reports.nothing_to_review(overridden) }
-  reports.review_all(draft, wards, blocks.gather(draft.layers, wards, live), overridden, code)
+  shown = batches.review(draft, named, live) catch e { fail no_change(draft, e.ward, "review") }
+  reports.review_all(draft, shown)
 }
 
 fn no_change(draft: drafts.Draft, ward: Name, verb: Str) -> problems.Problem {

@@ -1,6 +1,6 @@
 // The text that the commands print.
-import ./batches { Skip }
-import ./blocks { Block, Blocks }
+import ./batches { Review, Skip }
+import ./blocks { Block }
 import ./changes { Change, Person }
 import ./drafts { Draft }
 import ./kept_out { KeptOut }
@@ -99,18 +99,10 @@ pub fn review(change: Change, live: Table, proposed: Table, overridden: [KeptOut
   "{text}{warnings(overridden)}To approve: approve {ward} {change.proposal.code()}\n"
 }
 
-pub fn nothing_to_review(overridden: [KeptOut]) -> Text {
-  "Nothing to review.\n{warnings(overridden)}"
-}
-
-// Shows a reviewer each of these wards' differences once, and how to approve just those.
-pub fn review_all(
-  draft: Draft,
-  wards: [Name],
-  found: Blocks,
-  overridden: [KeptOut],
-  code: Str,
-) -> Text {
+// Shows a reviewer each of several wards' differences once, and how to approve just those.
+pub fn review_all(draft: Draft, shown: Review) -> Text {
+  Review { wards, blocks: found, overridden, code } = shown
+  if wards.is_empty() { return "Nothing to review.\n{warnings(overridden)}" }
   var text = ""
   for ward in wards { text.add("{ward}: {progress(draft.pending[ward])}\n") }
   first_tables = wards.filter(ward => draft.pending[ward].proposal.replaces is none)

@@ -26,3 +26,9 @@ check_hashes() {
     | awk '/\.csv$/ { file = $0; next } { print $0 "  " file }' \
     | (cd store/live && sha256sum --check --strict --quiet)
 }
+
+# Prints a table of so many drugs, each with this hard_max.
+entries() {
+  echo drug,unit,hard_min,warn_min,warn_max,hard_max
+  seq "$1" | sed "s|.*|drug-&,mcg/kg/min,0.001,0.5,&,$2|"
+}

@@ -3,11 +3,6 @@
 set -eu
 . "$(dirname "$0")/common.sh"
 
-entries() {
-  echo drug,unit,hard_min,warn_min,warn_max,hard_max
-  seq "$1" | sed "s|.*|drug-&,mcg/kg/min,0.001,0.5,&,$2|"
-}
-
 longest=w$(printf %0250d 0)
 entries 3000 5000 | as ann import shared
 for ward in $(seq -f ward-%g 59) "$longest"; do as ann add-ward "$ward" > out; done
