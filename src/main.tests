@@ -1074,6 +1074,17 @@ Commands is Pharmacy {
     is_accepted(approver, "approve {ward} {code}")
   }
 
+  fn review_all(self, named: [Name]) -> Text? {
+    ran = run_command("review-all {named.join(" ")}")
+    if ran.exit_code == 0 { return ran.stdout }
+    expect ran.exit_code == 1 and ran.stdout == ""
+    none
+  }
+
+  fn approve_all(edit self, approver: Person, wards: [Name], code: Str) -> Bool {
+    is_accepted(approver, "approve-all {code} {wards.join(" ")}")
+  }
+
   fn release(edit self) {
     released = ok("{ann} release")
     status = ok("status")

@@ -1,9 +1,11 @@
 // Compares the rules with a plain model, which is written from the spec and NOTES.md. It keeps a
 // table as one number for each drug, and it has no hashes. main.tests runs the real commands
 // against it too.
+import ./batches
 import ./changes { Person }
 import ./drafts { Draft }
 import ./layers { Edit, Scope }
+import ./limits { Name }
 import ./releases { Release }
 import ./reports
 import ./samples { noon, up_to }
@@ -25,6 +27,8 @@ pub type Step =
   | approve(Who, Ward)
   | approve_by_two(Who, Ward)
   | quote(Who, Ward, choice: u8)  // approves with any code that any ward has had
+  | approve_all(Who, Set<Ward>)  // reviews these wards, or all that need it, and approves them
+  | quote_all(Who, Set<Ward>, choice: u8)  // approves with the code of any earlier review of all
   | release
 
 // Stands for a code: a ward, and the time when its table last changed.
@@ -133,6 +137,30 @@ fn Model.approve(edit self, who: Int, ward: Int, quoted: Version) -> Bool {
   true
 }
 
+// The wards that a review covers, or none if it's refused.
+fn Model.covered(self, named: Set<Ward>) -> List<Int>? {
+  if not named.all(ward => @is_pending(ward)) { return none }
+  [0, 1, 2].filter(ward => {
+    if named.is_empty() {
+      @is_pending(ward) and @wards[ward].approvers.size < 2
+    } else {
+      named.has(ward)
+    }
+  })
+}
+
+fn Model.versions(self, wards: [Int]) -> List<Version> { wards.map(ward => @version(ward)) }
+
+fn Model.approve_all(edit self, who: Int, wards: [Int], quoted: [Version]) -> Bool {
+  if not wards.all(ward => @is_pending(ward)) or quoted != @versions(wards) { return false }
+  var is_accepted = false
+  for ward in wards {
+    if @approve(who, ward, @version(ward)) { is_accepted = true }
+  }
+
+  is_accepted
+}
+
 fn Model.release(edit self) {
   for index, ward in copy @wards {
     if ward.approvers.size < 2 { continue }
@@ -181,6 +209,43 @@ fn Model.kept_out_line(self, index: Int, drug: Int) -> Text? {
   "ward-{index}: own drug-{drug} (set by {person(own.author).name}) overrides a shared change"
 }
 
+// The text of a review of many wards, without their lines from `status` or the last line.
+fn Model.review_all(self, named: Set<Ward>) -> Text? {
+  wards = try @covered(named)
+  var kept_out = ""
+  for ward in [0, 1, 2].filter(ward => named.is_empty() or named.has(ward)) {
+    for line in @view(ward).kept_out { kept_out.add("{line}\n") }
+  }
+
+  if wards.is_empty() { return "Nothing to review.\n{kept_out}" }
+  new = wards.filter(ward => @wards[ward].live is none)
+  var text = if new.is_empty() { "\n" } else { "First table: {ward_names(new).join(", ")}\n\n" }
+  for drug in 0..2 {
+    for ward in wards {
+      block = @block(ward, drug, "") else continue
+      sharing = wards.filter(other => @block(other, drug, "") == block)
+      if sharing[0] == ward {
+        text.add(@block(ward, drug, ward_names(sharing).join(", ")) else panic("it differs"))
+      }
+    }
+  }
+
+  "{text}\n{kept_out}"
+}
+
+fn Model.block(self, ward: Int, drug: Int, names: Str) -> Text? {
+  (was, now) = ((@wards[ward].live else [0, 0])[drug], @values(ward)[drug])
+  if was == now { return none }
+  source = if @wards[ward].own[drug].value > 0 { "own" } else { "shared" }
+  place = "drug-{drug} in {names}"
+  fields = "  unit      mg/h\n  hard_min  0\n  warn_min  0\n  warn_max  0\n  hard_max"
+  if now == 0 { return "removed {place}\n{fields}  {was}\n" }
+  if was == 0 { return "added {place} ({source})\n{fields}  {now}\n" }
+  "changed {place} ({source}{if now > was { ", wider" } else { "" }})\n{fields}  {was} -> {now}\n"
+}
+
+fn ward_names(wards: [Int]) -> List<Name> { wards.map(ward => "ward-{ward}") }
+
 fn csv_of(values: [Int]) -> Text {
   var text = "drug,unit,hard_min,warn_min,warn_max,hard_max\n"
   for drug, value in values {
@@ -196,18 +261,20 @@ fn person(who: Int) -> Person { Person { uid: 1000 + who, name: "person-{who}" }
 pub trait Pharmacy {
   apply(edit self, editor: Person, action: Edit) -> Bool
   approve(edit self, approver: Person, ward: Str, code: Str) -> Bool
+  review_all(self, named: [Name]) -> Text?
+  approve_all(edit self, approver: Person, wards: [Name], code: Str) -> Bool
   release(edit self)
   view(self, ward: Str) -> View
   code(self, ward: Str) -> Text?
 }
 
 pub fn compare<P: Pharmacy>(take pharmacy: P, steps: [Step]) {
-  var model = Model {}, codes = Map<Version, Text>()
+  var model = Model {}, codes = Map<Version, Text>(), reviewed = Set<List<Version>>()
   var all_steps: List<Step> = [:add_ward(0, 0), :add_ward(0, 1)]
   all_steps.extend(steps)
   for step in all_steps {
     model.time += 1
-    take_step(edit pharmacy, edit model, codes, step)
+    take_step(edit pharmacy, edit model, codes, reviewed, step)
     for ward in 0..model.wards.size {
       expect pharmacy.view("ward-{ward}") == model.view(ward)
       code = pharmacy.code("ward-{ward}")
@@ -216,13 +283,45 @@ pub fn compare<P: Pharmacy>(take pharmacy: P, steps: [Step]) {
         expect codes.get_or_insert(model.version(ward), current) == current
       }
     }
+
+    wards = compare_reviews(pharmacy, model, codes, Set())
+    reviewed.add(model.versions(wards))
   }
+}
+
+// Returns the wards that the review covers.
+fn compare_reviews<P: Pharmacy>(
+  pharmacy: P,
+  model: Model,
+  codes: Map<Version, Text>,
+  named: Set<Ward>,
+) -> List<Int> {
+  shown = pharmacy.review_all(ward_names(named.map(ward => Int(ward))))
+  expect (shown is none) == (model.covered(named) is none)
+  (some(output), some(wards), some(body)) =
+    (shown, model.covered(named), model.review_all(named)) else return []
+  names = ward_names(wards)
+  var status = ""
+  for index, name in names {
+    line = output.lines()[index]
+    expect line.starts_with("{name}: ")
+    status.add("{line}\n")
+  }
+
+  approval = "To approve: approve-all {code_of(model.versions(wards), codes)} {names.join(" ")}\n"
+  expect output == if wards.is_empty() { body } else { "{status}{body}{approval}" }
+  wards
+}
+
+fn code_of(versions: [Version], codes: Map<Version, Text>) -> Text {
+  sheets.digest_of(versions.map(version => "{codes[version]}\n").join(""))
 }
 
 fn take_step<P: Pharmacy>(
   edit pharmacy: P,
   edit model: Model,
   codes: Map<Version, Text>,
+  reviewed: Set<List<Version>>,
   step: Step,
 ) {
   match step {
@@ -249,7 +348,30 @@ fn take_step<P: Pharmacy>(
         == model.approve(who, ward, version)
     }
     :approve_by_two(who, ward) => for next in 0..2 {
-      take_step(edit pharmacy, edit model, codes, :approve((who + next) % 5, ward))
+      take_step(edit pharmacy, edit model, codes, reviewed, :approve((who + next) % 5, ward))
+    }
+    :approve_all(who, named) => {
+      wards = compare_reviews(pharmacy, model, codes, named)
+      if wards.is_empty() { return }
+      versions = model.versions(wards)
+      expect pharmacy.approve_all(
+        person(who),
+        ward_names(wards.reversed()),
+        code_of(versions, codes),
+      ) == model.approve_all(who, wards, versions)
+    }
+    // With no wards of its own, it names those of the earlier review.
+    :quote_all(who, named, choice) => {
+      quoted = reviewed.keys()[Int(choice) % reviewed.size]
+      wards = if named.is_empty() {
+        quoted.map(version => version.0)
+      } else {
+        named.map(ward => Int(ward))
+      }
+
+      if wards.is_empty() { return }
+      expect pharmacy.approve_all(person(who), ward_names(wards), code_of(quoted, codes))
+        == model.approve_all(who, wards.sorted(), quoted)
     }
     :release => {
       pharmacy.release()
@@ -278,6 +400,17 @@ InMemory is Pharmacy {
 
   fn approve(edit self, approver: Person, ward: Str, code: Str) -> Bool {
     @draft.approve(ward, approver, code, noon) catch _ { return false }
+    @reload()
+    true
+  }
+
+  fn review_all(self, named: [Name]) -> Text? {
+    shown = batches.review(@draft, named, @live) catch _ { return none }
+    reports.review_all(@draft, shown)
+  }
+
+  fn approve_all(edit self, approver: Person, wards: [Name], code: Str) -> Bool {
+    _ = batches.approve(edit @draft, wards, approver, code, noon) catch _ { return false }
     @reload()
     true
   }
