@@ -57,6 +57,28 @@ pub fn by_ward(layers: Layers, ward: Name, live: Release) -> List<KeptOut> {
   drugs.map(drug => KeptOut { ward, drug, author: overrides[drug].author })
 }
 
+// Returns what these wards keep out, in their order.
+pub fn by_wards(layers: Layers, wards: [Name], live: Release) -> List<KeptOut> {
+  claim every ward in wards { lists_all(result, layers, ward, live) }
+
+  var listed = List<KeptOut>()
+  for index, ward in wards {
+    invariant every done in wards[..index] { lists_all(listed, layers, done, live) }
+
+    listed.append(by_ward(layers, ward, live))
+  }
+
+  listed
+}
+
+pub spec fn lists_all(listed: [KeptOut], layers: Layers, ward: Name, live: Release) -> Bool {
+  every drug: Name {
+    if is_kept_out(layers, ward, drug, live) {
+      any found in listed { found.ward == ward and found.drug == drug }
+    }
+  }
+}
+
 // After an edit, a wider entry is listed if it was before, or if the edit changed the shared one.
 // `Draft.apply` makes such an edit, and a draft is only loaded if its next number is high enough.
 pub proof fn edit_hides_nothing(

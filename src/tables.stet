@@ -1,6 +1,6 @@
 // Works out a ward's effective table, and how one table differs from another.
 import ./changes { Person }
-import ./limits { Limits, Name }
+import ./limits { Dose, Limits, Name }
 import ./sheets { Table }
 
 // An entry that's unset stays behind with no limits, since whoever removed it had a hand in the
@@ -49,6 +49,23 @@ pub data Difference { drug: Name, was: Limits?, now: Limits? }
 
 // Returns whether a changed entry allows more than it did. One that's added or removed never does.
 pub fn Difference.is_wider(self) -> Bool {
+  claim result
+    == (@was is some(was)
+      and @now is some(now)
+      and (now.unit != was.unit
+        or now.hard_min < was.hard_min
+        or now.warn_min < was.warn_min
+        or now.warn_max > was.warn_max
+        or now.hard_max > was.hard_max))
+
+  // A change with no such mark lets no dose through that was refused, and drops no warning.
+  claim if not result and @was is some(was) and @now is some(now) {
+    every dose: Dose {
+      (if now.hard_min <= dose <= now.hard_max { was.hard_min <= dose <= was.hard_max })
+        and if now.warn_min <= dose <= now.warn_max { was.warn_min <= dose <= was.warn_max }
+    }
+  }
+
   @was is some(was) and @now is some(now) and not now.is_within(was)
 }
 
