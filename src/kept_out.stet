@@ -62,11 +62,7 @@ pub fn by_wards(layers: Layers, wards: [Name], live: Release) -> List<KeptOut> {
   claim every ward in wards { lists_all(result, layers, ward, live) }
 
   var listed = List<KeptOut>()
-  for index, ward in wards {
-    invariant every done in wards[..index] { lists_all(listed, layers, done, live) }
-
-    listed.append(by_ward(layers, ward, live))
-  }
+  for ward in wards { listed.append(by_ward(layers, ward, live)) }
 
   listed
 }
