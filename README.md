@@ -29,14 +29,28 @@ as 61003 cy approve nicu "$code"
 as 61001 ann release                  # publishes nicu, and holds icu back
 "$PROGRAM" verify
 cat "$PUMP_LIMITS_STORE/live/nicu.csv"
+
+as 61001 ann add-ward er
+as 61001 ann set shared ambrel mL/h 0 5 60 100
+"$PROGRAM" review-all                 # each difference once, for every ward that needs an approval
+code=$("$PROGRAM" review-all | awk '/^To approve:/ { print $4 }')
+as 61002 bob approve-all "$code" er icu nicu
+as 61003 cy approve-all "$code" er icu nicu
+as 61001 ann release                  # publishes all three
 ```
+
+`review-all` can also be given the wards to cover. It shows each difference under a heading such as
+`changed zorvex in er, icu (shared, wider)`. `own` or `shared` says whose entry gives the new values,
+and `wider` marks another unit, a lower minimum or a higher maximum than the live one. `approve-all`
+approves nothing if any of its wards' tables has been edited since. It skips those that you've edited
+or already approved.
 
 `--help` lists the other commands: `status`, `show`, `unset` and `remove-ward`. The exit code is 1 if
 a rule refuses the command, 2 for bad input, and 3 for a damaged store or a failed file operation.
 After a 3 or a kill, the command has happened wholly or not at all, and `status` shows which.
 
 An override can keep a shared change from a ward with no approval, since that ward's table stays as it
-is. If the override allows more than the shared entry now does, `status`, `review` and `release` say so:
+is. If the override allows more than the shared entry now does, `status`, the reviews and `release` say so:
 
     nicu: own zorvex (set by dee) overrides a shared change
 
@@ -79,8 +93,8 @@ The proofs cover calls that return, and trust the standard library.
   becomes an editor, unless that entry has been released, as NOTES.md defines it. One that's newer
   than every live table never counts as released, but telling which older ones do is only tested.
 - Editors stay on a change until it ends.
-- An approval is taken just when it quotes the current change's code, and comes from someone who
-  isn't a recorded editor and hasn't approved yet. It changes nothing else in the draft.
+- `approve` takes an approval just when it quotes the current change's code, and comes from someone
+  who isn't a recorded editor and hasn't approved yet. It changes nothing else in the draft.
 - Every command edits and approves in the name of the caller whom it identified.
 
 **Edits and reviews**
@@ -93,6 +107,20 @@ The proofs cover calls that return, and trust the standard library.
   its approvals and its code.
 - A review compares the two tables whose hashes are in the change, the right way round. The
   differences that are worked out are complete, real and exact.
+
+**Many wards at once**
+- `review-all` covers just the named wards, or else those with a change and under two approvals. Its
+  code is the hash of just those wards' codes.
+- The blocks that are worked out have each of those wards' differences from its live table, under
+  that ward's name, with the exact values and the right `own` or `shared`. They name no ward under a
+  difference that it doesn't have. Everything that those wards keep out is listed with them.
+- A difference counts as `wider` just when it changes the unit, lowers a minimum or raises a maximum.
+  Any other change to an entry lets no refused dose through, and drops no warning.
+- The rules accept `approve-all` just when it quotes the code of the named wards' present changes,
+  and `approve` would let the caller approve at least one. Each such ward gains that one approval. No
+  other ward's change is touched, and a refusal approves nothing.
+- That one code can't stand for two different reviews rests on SHA-256, and is only tested. So is
+  printing the blocks, and their order.
 
 **Shared changes that a ward keeps out**
 - The list that's worked out for a ward has every drug that it keeps out and no other, each with the
@@ -114,6 +142,7 @@ The proofs cover calls that return, and trust the standard library.
 ## What's only tested, or checked at run time
 - **Tested:** that a kill, a power cut or a failing disk leaves the old release or the new one, whole.
   That's simulated at each file operation, and the built program is also killed at its system calls.
+- **Tested:** in the same two ways, that `approve-all` saves all of its approvals or none.
 - **Tested:** whole histories. The proofs take one command at a time, and believe the saved author of
   each entry. Runs of up to four steps on one drug, with new wards and releases among them, are
   searched for someone approving their own change, and runs of up to six for a shared change that's
@@ -139,3 +168,4 @@ The proofs cover calls that return, and trust the standard library.
 - **Not tested:** sudo itself. The tests set its two variables by hand.
 
 With 3,000 drugs in 60 wards, a command takes 0.1 to 0.5 s, or 1.5 s if it changes every entry.
+`review-all` takes up to 1 s and 200 MB if every entry has changed and no two wards share a block.
