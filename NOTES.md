@@ -1,7 +1,9 @@
 # Notes
 
 ## Open questions about the spec
-None.
+- May the author of a ward's unreleased entry approve a colleague's copy of that ward? The copies
+  count as set by the colleague, which alone would allow it. Rule 1 doesn't, so for now that author
+  is an editor of the copy too.
 
 ## Rules that must always hold
 1. No changed table goes live unless two different people, neither of them its editor, approved its
@@ -19,6 +21,10 @@ None.
 11. `approve-all` approves only changes whose every difference was shown, under that ward's name, by
     the `review-all` that gave its code.
 12. After a kill or a failure, `approve-all` has recorded all of its approvals or none.
+13. Straight after `copy-ward FROM NEW`, `show NEW` prints just what `show FROM` does, with or
+    without `--overrides`.
+14. A copy leaves every other ward's table, approvals and code as they were.
+15. After a kill, a copy is there with all of its entries, or isn't there at all.
 
 ## Other rules
 - A person is a Linux account, as reported by sudo, and the store belongs to a service account.
@@ -30,9 +36,12 @@ None.
   - for each drug that differs from the live table, whoever set or unset the ward's entry for it, or
     the shared entry that the ward inherits, since that table was drafted. For a ward with no live
     table, this covers only its own entries
-  - whoever set or unset a shared entry that comes into a change by `add-ward` or by an override's
-    removal, however long ago, unless that entry has been released. It has been if some ward that
-    has never overridden the drug has it in a live table that was drafted since
+  - whoever set or unset a shared entry that comes into a change by `add-ward`, `copy-ward` or an
+    override's removal, however long ago, unless that entry has been released. It has been if some
+    ward that has never overridden the drug has it in a live table that was drafted since
+  - for a copy's first table, whoever had last set or unset each of the original ward's own entries,
+    unless that was in a live table of the original that was drafted since. If the original is itself
+    a copy with no live table, this also covers those who became its editors in this way
 - The author of a released shared entry may approve it for another ward, when a colleague adds the
   ward or removes its override, even if only one ward has accepted the entry.
 - A change that was waiting at an upgrade keeps the editors that it had.
@@ -72,6 +81,12 @@ None.
 - Both refuse a named ward that doesn't exist or has no change, with exit 1. As in `review`, `shared`
   counts as a ward that doesn't exist. A repeated or malformed name is exit 2, and so is
   `approve-all` with no ward.
+- `copy-ward FROM NEW` is one edit, which adds NEW with each entry that `show FROM --overrides`
+  prints, even one with the shared values. An override that FROM has unset isn't copied. The copies
+  count as set by the caller. NEW has no live table and no approvals, and no later edit of either
+  ward reaches the other.
+- A copy is refused with exit 1 if FROM doesn't exist, or else if NEW does. A name that `add-ward`
+  wouldn't take is exit 2 in either place.
 - A warning limit may equal a hard limit.
 - A ward that has been released can't be removed.
 - A voided approval stays void, even if the table is changed back.
