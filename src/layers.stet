@@ -8,7 +8,12 @@ pub data Layers { common: Layer = Map(), wards: Map<Name, Layer> = Map() }
 
 pub type Scope = common | ward(Name)
 
-pub type Edit = add_ward(Name) | remove_ward(Name) | put(Scope, Table) | unset(Scope, drug: Name)
+pub type Edit =
+  | add_ward(Name)
+  | copy_ward(from: Name, new: Name)
+  | remove_ward(Name)
+  | put(Scope, Table)
+  | unset(Scope, drug: Name)
 
 pub type BadEdit =
   | no_such_ward(Name)
@@ -45,6 +50,7 @@ pub spec fn Layers.entry(self, scope: Scope, drug: Name) -> Entry? {
 pub spec fn Layers.allows(self, action: Edit) -> Bool {
   match action {
     :add_ward(ward) => not @wards.has(ward)
+    :copy_ward(from, new) => @wards.has(from) and not @wards.has(new)
     :remove_ward(ward) | :put(:ward(ward), _) => @wards.has(ward)
     :put(:common, _) => true
     :unset(scope, drug) => @entry(scope, drug)?.limits is not none
@@ -61,7 +67,7 @@ pub spec fn Layers.is_edit_of(
 ) -> Bool {
   has_right_wards = every ward: Name {
     @wards.has(ward) == match action {
-      :add_ward(added) if added == ward => true
+      :add_ward(added) | :copy_ward(_, added) if added == ward => true
       :remove_ward(removed) if removed == ward => false
       else => was.wards.has(ward)
     }
@@ -70,6 +76,12 @@ pub spec fn Layers.is_edit_of(
   has_right_wards and every scope: Scope, drug: Name {
     before = was.entry(scope, drug)
     @entry(scope, drug) == match action {
+      :copy_ward(from, new)
+        if scope == :ward(new) and was.entry(:ward(from), drug)?.limits is some(limits) => Entry {
+          limits,
+          author,
+          edit_number,
+        }
       :remove_ward(ward) if scope == :ward(ward) => none
       :put(place, rows)
         if place == scope and rows.has(drug) and rows.get(drug) != before?.limits => Entry {
@@ -97,6 +109,13 @@ pub fn Layers.apply(edit self, action: Edit, editor: Person, edit_number: Size) 
     :add_ward(ward) => {
       if @wards.has(ward) { fail BadEdit.ward_exists(ward) }
       @wards[ward] = Map()
+    }
+    :copy_ward(from, new) => {
+      original = @wards.get(from) else fail BadEdit.no_such_ward(from)
+      if @wards.has(new) { fail BadEdit.ward_exists(new) }
+      var overrides: Layer = Map()
+      put(edit overrides, tables.effective(Map(), original), editor, edit_number)
+      @wards[new] = overrides
     }
     :remove_ward(ward) => _ = @wards.swap_remove(ward) else fail BadEdit.no_such_ward(ward)
     :put(scope, rows) =>

@@ -45,7 +45,9 @@ claim before drafts.Draft.approve(_, _, approver, _, _) {
 
 // Edits, reviews and releases infusion pump limits. PLACE is a ward, or the word shared.
 type Command =
-  | add_ward(ward: WardName)     // add a ward, which starts with the shared entries
+  | add_ward(ward: WardName)  // add a ward, which starts with the shared entries
+  // add a ward, which starts with a copy of another's own entries
+  | copy_ward(from: WardName, new: WardName)
   | remove_ward(ward: WardName)  // remove a ward that has never been released
   // write one entry
   | set(
@@ -91,6 +93,7 @@ fn run(command: Command) -> Text {
   path = settings.path("PUMP_LIMITS_STORE") else "/var/lib/pump-limits"
   match command {
     :add_ward(ward) => commands.apply(path, :add_ward(ward))
+    :copy_ward(from, new) => commands.apply(path, :copy_ward(from, new))
     :remove_ward(ward) => commands.apply(path, :remove_ward(ward))
     :set(place, drug, unit, hard_min, warn_min, warn_max, hard_max) =>
       commands.set(path, scope_of(place), [drug, unit, hard_min, warn_min, warn_max, hard_max])

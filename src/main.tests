@@ -17,6 +17,7 @@ const ann = "SUDO_UID=1001 SUDO_USER=ann"
 const bob = "SUDO_UID=1002 SUDO_USER=bob"
 const cy = "SUDO_UID=1003 SUDO_USER=cy"
 const dee = "SUDO_UID=1004 SUDO_USER=dee"
+const eve = "SUDO_UID=1005 SUDO_USER=eve"
 
 const header = "drug,unit,hard_min,warn_min,warn_max,hard_max\n"
 
@@ -1053,6 +1054,98 @@ test "approving many wards and any other command act as if one ran after the oth
   })
 }
 
+// The program wrote this draft before it had `copy-ward`. Dee has set four entries in nicu, of
+// which bexol has the shared values, and has unset its ambrel. Ann's user ID is 61001, and Dee's is
+// 61004.
+const approved_draft: [u8] = embed "samples/approved-draft.json"
+
+// icu and nicu are live, and er has one approval.
+fn with_ward_to_copy(scene: fn()) {
+  with_empty_store(() => {
+    write_file("store/draft.json", approved_draft)
+    expect ok("{ann} release") == """
+      Release 1 is live.
+      er: held back, needs 1 more approval (edited by ann; approved by bob)
+      icu: published (edited by ann; approved by bob, cy)
+      nicu: published (edited by ann, dee; approved by bob, cy)
+
+      """
+    scene()
+  })
+}
+
+test "a copy has the ward's own entries, in the caller's name" with scenarios {
+  with_ward_to_copy(() => {
+    expect ok("{eve} copy-ward nicu picu") == "Saved.\npicu: changed\nNot affected: er, icu, nicu\n"
+    expect ok("show picu --overrides") == """
+      {header}bexol,mg/h,1,2,8,10
+      corvane,mg/h,1,2,4,5
+      morbin,mcg/h,1,2,3,4
+      zorvex,mg/h,0.1,0.2,0.8,1
+
+      """
+    expect ok("show picu") == ok("show nicu")
+    expect ok("status") == """
+      Release 1 is live.
+      er: needs 1 more approval (edited by ann; approved by bob)
+      icu: same as live
+      nicu: same as live
+      picu: needs 2 more approvals (edited by eve)
+      picu: own zorvex (set by eve) overrides a shared change
+
+      """
+  })
+}
+
+test "shared changes reach a copy, and neither ward's edits reach the other" with scenarios {
+  with_ward_to_copy(() => {
+    _ = ok("{eve} copy-ward nicu picu")
+    expect ok("SUDO_UID=61004 SUDO_USER=dee set nicu corvane mg/h 1 2 3 4")
+      == "Saved.\nnicu: changed\nNot affected: er, icu, picu\n"
+    expect ok("SUDO_UID=61001 SUDO_USER=ann set shared ambrel mL/h 0 5 40 100")
+      == "Saved.\ner: changed, which voids approval by bob\nicu: changed\nnicu: changed\npicu: changed\n"
+    expect ok("{eve} unset picu morbin") == "Saved.\npicu: changed\nNot affected: er, icu, nicu\n"
+  })
+}
+
+test "a copy takes no approvals, and leaves the other wards as they were" with scenarios {
+  with_second_release_ready(() => {
+    before = ok("review-all icu nicu")
+    from = each("icu", "nicu")  // icu is approved, and has no entries of its own.
+    _ = ok("{bob} copy-ward {from} picu")
+    for option in ["", "--overrides"] {
+      expect ok("show picu {option}") == ok("show {from} {option}")
+    }
+
+    expect ok("review-all icu nicu") == before
+    expect ok("{ann} release").contains("\npicu: held back, needs 2 more approvals")
+    expect live_table("picu") is none
+  })
+}
+
+test "a copy takes sudo, a ward that exists and a name that's free" with scenarios {
+  with_ward_to_copy(() => {
+    expect_refusal("copy-ward nicu picu", "run this through sudo, so that it's known who you are")
+    for from in ["nicu", "icu"] {
+      expect_refusal("{eve} copy-ward {from} icu", "there's already a ward called icu")
+    }
+
+    for new in ["hdu", "icu", "burns"] {
+      expect_refusal("{eve} copy-ward burns {new}", "there's no ward called burns")
+    }
+
+    before = read_file("store/draft.json")
+    for name in ["shared", "../x", "ICU", "w".repeat(252), ""] {
+      for wards in ["nicu {name}", "{name} picu"] {
+        ran = run_command("{eve} copy-ward {wards}")
+        expect ran.exit_code == 2 and ran.stdout == ""
+      }
+    }
+
+    expect read_file("store/draft.json") == before
+  })
+}
+
 // The real commands, which keep nothing between them but the saved files.
 type Commands {}
 
@@ -1060,6 +1153,7 @@ Commands is Pharmacy {
   fn apply(edit self, editor: Person, action: Edit) -> Bool {
     match action {
       :add_ward(ward) => is_accepted(editor, "add-ward {ward}")
+      :copy_ward(from, new) => is_accepted(editor, "copy-ward {from} {new}")
       :remove_ward(ward) => is_accepted(editor, "remove-ward {ward}")
       :unset(scope, drug) => is_accepted(editor, "unset {place_of(scope)} {drug}")
       :put(scope, rows) => if rows.keys() is [drug] {
