@@ -12,6 +12,8 @@ pub type Draft {
   edit_count: Size,
   pub readonly layers: Layers,
   pub readonly pending: Map<Name, Change>,
+  // Those whose unreleased edits each copied ward took over, since its entries don't name them.
+  copied_authors: Map<Name, List<Person>> = Map(),
 }
   claim every ward, change in @pending { change.proposal.ward == ward }
 
@@ -118,6 +120,7 @@ pub fn Draft.apply(edit self, action: Edit, editor: Person, live: Release) {
   if action is :remove_ward(ward) and live.wards.has(ward) { fail BadEdit.ward_is_live(ward) }
   var edited = copy @layers
   edited.apply(action, editor, @edit_count + 1)
+  copied_authors = @copied_authors_after(action, live)
 
   var pending = Map<Name, Change>()
   for ward, _ in edited.wards {
@@ -142,14 +145,35 @@ pub fn Draft.apply(edit self, action: Edit, editor: Person, live: Release) {
       }
     }
 
-    if @change_after(edited, ward, editor, live) is some(change) { pending[ward] = change }
+    copied = copied_authors.get(ward) else []
+    if @change_after(edited, ward, editor, copied, live) is some(change) { pending[ward] = change }
   }
 
-  self = Draft { edit_count: @edit_count + 1, layers: edited, pending }
+  self = Draft { edit_count: @edit_count + 1, layers: edited, pending, copied_authors }
+}
+
+// They're kept until the copy is released or removed, so that a copy of it takes them over too.
+fn Draft.copied_authors_after(self, action: Edit, live: Release) -> Map<Name, List<Person>> {
+  var authors = copy @copied_authors
+  authors.retain((ward, _) => not live.wards.has(ward) and action != :remove_ward(ward))
+  if action is :copy_ward(from, new) {
+    var people = makers.unreleased_authors(@layers, from, live)
+    for person in authors.get(from) else [] { add_person(edit people, person) }
+    authors[new] = people
+  }
+
+  authors
 }
 
 // Returns a ward's change once the layers have been edited, or none if its table is the live one.
-fn Draft.change_after(self, edited: Layers, ward: Name, editor: Person, live: Release) -> Change? {
+fn Draft.change_after(
+  self,
+  edited: Layers,
+  ward: Name,
+  editor: Person,
+  copied_authors: [Person],
+  live: Release,
+) -> Change? {
   claim if succeeds {
     if same_table(@layers, edited, ward) {
       is_kept(@pending.get(ward), result)
@@ -177,7 +201,7 @@ fn Draft.change_after(self, edited: Layers, ward: Name, editor: Person, live: Re
   is_same = @layers.table_of(ward) == now
   if is_same and not @pending.has(ward) { return none }
 
-  authors = makers.after_edit(@layers, edited, ward, live)
+  authors = makers.after_edit(@layers, edited, ward, live) + copied_authors
   if is_same {
     // This edit may not void an approval, so it's refused if it would make one unfair.
     var kept = copy @pending[ward]

@@ -196,3 +196,54 @@ test "nobody approves a new ward that lacks a drug because of their unreleased e
   draft.apply(:add_ward("er"), ann, live)
   expect draft.approve_as("er", [dee]) fails NotApproved.is_editor
 }
+
+test "whoever set or unset an entry is an editor of a copy, unless that was released first" {
+  var draft = approved_draft()
+  var live = draft.release(Release.none_yet())
+  (action, editors) = each(
+    (Edit.put(:ward("nicu"), table_of("zorvex", 500)), [bob, dee]),
+    (Edit.unset(:ward("nicu"), "zorvex"), [dee, bob]),
+  )
+  draft.apply(action, dee, live)
+  draft.apply(:copy_ward("nicu", "picu"), bob, live)
+  expect draft.pending["picu"].proposal.editors == editors
+
+  draft.approve_as("nicu", [bob, cy])
+  live = draft.release(live)
+  draft.apply(:copy_ward("nicu", "hdu"), bob, live)
+  expect draft.pending["hdu"].proposal.editors == [bob]
+}
+
+test "a copy passes those editors on, until it's released or removed" {
+  var draft = approved_draft()
+  var live = draft.release(Release.none_yet())
+  draft.apply(:add_ward("er"), cy, live)  // That gives Cy no hand in any copy.
+  draft.apply(:put(:ward("er"), table_of("zorvex", 500)), dee, live)
+  draft.apply(:copy_ward("er", "picu"), ann, live)
+  draft.apply(:remove_ward("er"), ann, live)
+  draft.apply(:copy_ward("picu", "er"), ann, live)
+  expect draft.pending["er"].proposal.editors == [ann, dee]
+
+  if each(true, false) {
+    draft.approve_as("picu", [bob, cy])
+    live = draft.release(live)
+  } else {
+    draft.apply(:remove_ward("picu"), ann, live)
+    draft.apply(:add_ward("picu"), ann, live)
+  }
+
+  draft.apply(:copy_ward("picu", "hdu"), ann, live)
+  expect draft.pending["hdu"].proposal.editors == [ann]
+}
+
+test "the author of an unnumbered entry is an editor of a copy, unless its values are live" {
+  var draft = approved_draft()
+  live = if each(true, false) { draft.release(Release.none_yet()) } else { Release.none_yet() }
+  draft.layers.apply(:put(:ward("nicu"), table_of("ambrel", 9)), dee, 0)
+  draft.apply(:copy_ward("nicu", "picu"), ann, live)
+  expect draft.pending["picu"].proposal.editors == [ann, dee]
+
+  draft.layers.apply(:put(:ward("icu"), table_of("zorvex", 5)), dee, 0)
+  draft.apply(:copy_ward("icu", "hdu"), ann, live)
+  expect draft.pending["hdu"].proposal.editors.has(dee) == not live.wards.has("icu")
+}

@@ -7,6 +7,7 @@ import ./layers { Edit, Scope }
 import ./releases { Release }
 import ./samples { ann, bob, cy, dee, noon, table_of }
 
+const er = Scope.ward("er")
 const icu = Scope.ward("icu")
 const nicu = Scope.ward("nicu")
 
@@ -31,6 +32,7 @@ data History {
 type Move =
   | write(Person, Scope, Int)
   | add_ward(Text)
+  | copy_ward(Person, from: Text, new: Text)
   | remove_ward(Text)
   | release(Text)  // Ann changes another of the ward's drugs, and Bob and Cy approve its table.
 
@@ -49,6 +51,11 @@ fn History.play(edit self, move: Move) -> Bool {
       if editor != dee { @without_dee[scope] = value }
     }
     :add_ward(ward) => @draft.apply(:add_ward(ward), ann, @live) catch _ { return false }
+    :copy_ward(editor, from, new) => {
+      @draft.apply(:copy_ward(from, new), editor, @live) catch _ { return false }
+      @now[:ward(new)] = @now[:ward(from)]
+      if editor != dee { @without_dee[:ward(new)] = @without_dee[:ward(from)] }
+    }
     :remove_ward(ward) => {
       @draft.apply(:remove_ward(ward), ann, @live) catch _ { return false }
       @now[:ward(ward)] = 0
@@ -84,7 +91,7 @@ fn History.note_release(edit self, ward: Scope) {
 
 // Ann has released icu, and nicu too if it has an `own`.
 fn released(common: Int, icu_own: Int, own: Int?) -> History {
-  empty: Entries = Map.of_pairs([(Scope.common, 0), (icu, 0), (nicu, 0)])
+  empty: Entries = Map.of_pairs([(Scope.common, 0), (er, 0), (icu, 0), (nicu, 0)])
   var history = History { draft: Draft(), live: Release.none_yet(), now: empty, without_dee: empty }
   var moves: List<Move> = [:write(ann, :common, common)]
   moves += [:add_ward("icu"), :write(ann, icu, icu_own), :release("icu")]
@@ -137,5 +144,15 @@ test "nor do new wards, another ward's overrides or releases in between" {
   history = released(common: each(0..=1), icu_own: each(0..=2), own: each(none, 0, 1, 2))
   var moves = writes(dee, [:common]) + writes(ann, [:common, icu, nicu])
   moves += [:add_ward("nicu"), :remove_ward("nicu"), :release("icu"), :release("nicu")]
+  expect explore(history, moves, 4) > 0
+}
+
+test "nor does a colleague's copy of a ward, or a copy of that copy" {
+  set_time_limit(120s)
+  history = released(common: each(0..=1), icu_own: each(0..=2), own: none)
+  var moves = writes(dee, [:common, icu, er]) + writes(ann, [:common, nicu])
+  moves += [:add_ward("er"), :copy_ward(ann, "icu", "er"), :copy_ward(dee, "icu", "er")]
+  moves += [:copy_ward(ann, "icu", "nicu"), :copy_ward(ann, "er", "nicu")]
+  moves += [:remove_ward("er"), :release("icu"), :release("er")]
   expect explore(history, moves, 4) > 0
 }

@@ -1146,6 +1146,23 @@ test "a copy takes sudo, a ward that exists and a name that's free" with scenari
   })
 }
 
+test "nobody approves their unreleased entry in a copy, or in a copy of that" with scenarios {
+  with_wide_limit_live(() => {
+    _ = ok("{dee} set nicu zorvex mg/h 1 2 80 500")
+    _ = ok("{eve} copy-ward nicu picu")
+    _ = ok("{eve} copy-ward picu hdu")
+    for ward in ["picu", "hdu"] {
+      review = ok("review {ward}")
+      expect review.starts_with("{ward}: needs 2 more approvals (edited by eve, dee)\n")
+      expect review.contains("\n{ward}: own zorvex (set by eve) overrides a shared change\n")
+      expect_refusal(
+        "{dee} {approval_of(ward)}",
+        "you're an editor of this change, so others have to approve it",
+      )
+    }
+  })
+}
+
 // The real commands, which keep nothing between them but the saved files.
 type Commands {}
 

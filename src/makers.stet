@@ -179,6 +179,21 @@ fn uncovered_authors(was: Layers, now: Layers, ward: Name, live: Release) -> Lis
   authors
 }
 
+// Returns everyone who has set or unset one of a ward's own entries, unless that has been released.
+pub fn unreleased_authors(layers: Layers, ward: Name, live: Release) -> List<Person> {
+  var authors = List<Person>()
+  overrides = layers.wards.get(ward) else return authors
+  for drug, entry in overrides {
+    // The values are compared too, since an unnumbered entry counts as older than every release.
+    is_live = live.wards.has(ward)
+      and entry.edit_number <= live.edit_number_of(ward)
+      and (entry.limits is none or entry.limits == live.limits_of(ward, drug))
+    if not is_live { add_person(edit authors, entry.author) }
+  }
+
+  authors
+}
+
 fn differs(common: Layer, overrides: Layer, ward: Name, drug: Name, live: Release) -> Bool {
   (overrides.get(drug)?.limits else common.get(drug)?.limits) != live.limits_of(ward, drug)
 }
