@@ -23,6 +23,7 @@ pub type Step =
   | write(Who, Ward?, Drug, Value)
   | write_both(Who, Ward?, Limit, Limit)
   | add_ward(Who, Ward)
+  | copy_ward(Who, from: Ward, new: Ward)
   | remove_ward(Who, Ward)
   | approve(Who, Ward)
   | approve_by_two(Who, Ward)
@@ -44,6 +45,7 @@ data ModelWard {
   live_changed_at: Int = 0,
   editors: Set<Int> = Set(),
   approvers: Set<Int> = Set(),
+  taken_over: Set<Int> = Set(),  // those whose unreleased edits were copied into it
 }
 
 data Model {
@@ -76,6 +78,24 @@ fn Model.add_ward(edit self, who: Int, ward: Int) -> Bool {
   if @wards[ward].exists { return false }
   before = copy self
   @wards[ward].exists = true
+  @finish_edit(who, before)
+}
+
+fn Model.copy_ward(edit self, who: Int, from: Int, new: Int) -> Bool {
+  if not @wards[from].exists or @wards[new].exists { return false }
+  before = copy self
+  original = before.wards[from]
+  var ward = ModelWard { exists: true, taken_over: original.taken_over }
+  for drug, cell in original.own {
+    if cell.value > 0 {
+      ward.own[drug] = Cell { ..cell, author: who, written_at: @time }
+    }
+
+    if cell.written_at > original.live_changed_at { ward.taken_over.add(cell.author) }
+  }
+
+  ward.editors = ward.taken_over
+  @wards[new] = ward
   @finish_edit(who, before)
 }
 
@@ -335,6 +355,10 @@ fn take_step<P: Pharmacy>(
     }
     :add_ward(who, ward) =>
       expect pharmacy.apply(person(who), :add_ward("ward-{ward}")) == model.add_ward(who, ward)
+    :copy_ward(who, from, new) => {
+      action = Edit.copy_ward("ward-{from}", "ward-{new}")
+      expect pharmacy.apply(person(who), action) == model.copy_ward(who, from, new)
+    }
     :remove_ward(who, ward) =>
       expect pharmacy.apply(person(who), :remove_ward("ward-{ward}")) == model.remove_ward(ward)
     :approve(who, ward) | :quote(who, ward, _) => {
