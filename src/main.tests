@@ -1163,6 +1163,24 @@ test "nobody approves their unreleased entry in a copy, or in a copy of that" wi
   })
 }
 
+test "whatever fails, a copy is there with all of its entries or not at all" with scenarios {
+  with_ward_to_copy(() => check_all_or_nothing("{eve} copy-ward nicu picu", reads: [
+    "status", "review-all",
+  ]))
+}
+
+test "a copy and any other command act as if one ran after the other" with scenarios {
+  with_second_release_ready(() => {
+    other = each(
+      "{dee} copy-ward icu picu",
+      "{dee} set nicu zorvex mg/h 1 2 3 4",
+      "{cy} {approval_of("nicu")}",
+      "{ann} release",
+    )
+    check_concurrent("{eve} copy-ward nicu picu", other, reads: ["status", "review picu"])
+  })
+}
+
 // The real commands, which keep nothing between them but the saved files.
 type Commands {}
 

@@ -29,3 +29,8 @@ test "$("$PROGRAM" status | grep -c 'overrides a shared change')" = 180000
 approve_by_two ward-2
 test "$("$PROGRAM" review ward-2 | grep -c 'overrides a shared change')" = 3000
 test "$(as ann release | grep -c 'overrides a shared change')" = 180000
+
+as bob copy-ward "$longest" picu > out
+"$PROGRAM" show picu --overrides > out
+"$PROGRAM" show "$longest" --overrides | cmp - out
+test "$("$PROGRAM" status | grep -c '^picu: own .* (set by bob)')" = 3000
