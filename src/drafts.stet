@@ -63,6 +63,14 @@ spec fn has_approved(person: Person, change: Change?) -> Bool {
   change is some(found) and any approval in found.approvals { approval.person.uid == person.uid }
 }
 
+// Whether these people include everyone whose unreleased edits a copy of this ward takes over.
+spec fn Draft.has_copied_authors(self, people: [Person], from: Name, live: Release) -> Bool {
+  makers.has_unreleased_authors(people, @layers, from, live)
+    and if not live.wards.has(from) and @copied_authors.get(from) is some(earlier) {
+      every person in earlier { is_among(person, people) }
+    }
+}
+
 pub fn Draft.apply(edit self, action: Edit, editor: Person, live: Release) {
   // An edit voids the approvals of every ward whose table it changes, and of no other ward.
   claim if succeeds {
@@ -87,6 +95,28 @@ pub fn Draft.apply(edit self, action: Edit, editor: Person, live: Release) {
   claim if succeeds {
     every ward, change in @pending {
       makers.has_unreviewed_authors(change.proposal.editors, old @layers, @layers, ward, live)
+    }
+  }
+
+  // A copy leaves every other ward's table, approvals and code as they were.
+  claim if succeeds and action is :copy_ward(_, new) {
+    every ward, _ in old @layers.wards {
+      ward != new
+        and same_table(old @layers, @layers, ward)
+        and is_kept((old @pending).get(ward), @pending.get(ward))
+    }
+  }
+
+  // Nobody can approve their own unreleased entry in a copy, or in a copy of that.
+  claim if succeeds and action is :copy_ward(from, new) and @pending.get(new) is some(change) {
+    (old self).has_copied_authors(change.proposal.editors, from, live)
+      and (old self).has_copied_authors(@copied_authors.get(new) else [], from, live)
+  }
+
+  // No edit forgets those authors until the copy is released or removed.
+  claim every ward, _ in old @layers.wards {
+    if @layers.wards.has(ward) and not live.wards.has(ward) {
+      @copied_authors.get(ward) == (old @copied_authors).get(ward)
     }
   }
 
@@ -145,6 +175,14 @@ pub fn Draft.apply(edit self, action: Edit, editor: Person, live: Release) {
       }
     }
 
+    invariant every name, change in pending {
+      every person: Person {
+        if is_among(person, copied_authors.get(name) else []) {
+          is_among(person, change.proposal.editors)
+        }
+      }
+    }
+
     copied = copied_authors.get(ward) else []
     if @change_after(edited, ward, editor, copied, live) is some(change) { pending[ward] = change }
   }
@@ -154,6 +192,10 @@ pub fn Draft.apply(edit self, action: Edit, editor: Person, live: Release) {
 
 // They're kept until the copy is released or removed, so that a copy of it takes them over too.
 fn Draft.copied_authors_after(self, action: Edit, live: Release) -> Map<Name, List<Person>> {
+  claim if action is :copy_ward(from, new) {
+    result.get(new) is some(people) and @has_copied_authors(people, from, live)
+  }
+
   var authors = copy @copied_authors
   authors.retain((ward, _) => not live.wards.has(ward) and action != :remove_ward(ward))
   if action is :copy_ward(from, new) {
@@ -196,6 +238,11 @@ fn Draft.change_after(
 
   claim if succeeds { keeps_editors(@pending.get(ward), result) }
   claim if succeeds { names_makers(result, @layers, edited, ward, live) }
+  claim if succeeds and result is some(change) {
+    every person: Person {
+      if is_among(person, copied_authors) { is_among(person, change.proposal.editors) }
+    }
+  }
 
   now = try edited.table_of(ward)
   is_same = @layers.table_of(ward) == now
@@ -248,6 +295,7 @@ pub fn Draft.approve(edit self, ward: Name, person: Person, code: Str, now: Mome
   }
 
   claim identical(@layers, old @layers) and @edit_count == old @edit_count
+  claim @copied_authors == old @copied_authors
 
   edit change = @pending.get(ward) else fail NothingPending { ward }
   change.approve(person, code, now)
@@ -368,6 +416,7 @@ pub fn Draft.reconcile(edit self, live: Release) {
   }
 
   claim identical(@layers, old @layers) and @edit_count == old @edit_count
+  claim @copied_authors == old @copied_authors
 
   // A draft is refused just when one of its wards doesn't match.
   claim if succeeds {

@@ -127,6 +127,26 @@ pub fn Layers.apply(edit self, action: Edit, editor: Person, edit_number: Size) 
   }
 }
 
+// Straight after a copy, the two wards have the same table, and the same entries of their own.
+pub proof fn copy_matches_original(
+  was: Layers,
+  now: Layers,
+  from: Name,
+  new: Name,
+  editor: Person,
+  edit_number: Size,
+) {
+  require was.allows(:copy_ward(from, new))
+  require now.is_edit_of(was, :copy_ward(from, new), editor, edit_number)
+  claim now.wards.has(from) and now.wards.has(new)
+  claim now.table_of(new) == now.table_of(from)
+  claim tables.effective(Map(), now.wards[new]) == tables.effective(Map(), now.wards[from])
+
+  prove every drug: Name {
+    now.entry(:ward(new), drug)?.limits == now.entry(:ward(from), drug)?.limits
+  }
+}
+
 fn Layers.edit_layer(edit self, scope: Scope, change: fn(edit Layer) fails BadEdit) {
   match scope {
     :common => change(edit @common)

@@ -179,8 +179,28 @@ fn uncovered_authors(was: Layers, now: Layers, ward: Name, live: Release) -> Lis
   authors
 }
 
+// Whether these people include the author of each of a ward's own entries whose values aren't live
+// there, or that was set or unset since its live table was drafted, or ever if it has none.
+pub spec fn has_unreleased_authors(
+  people: [Person],
+  layers: Layers,
+  ward: Name,
+  live: Release,
+) -> Bool {
+  overrides = layers.wards.get(ward) else return true
+  every drug, entry in overrides {
+    if (entry.limits is not none and entry.limits != live.limits_of(ward, drug))
+        or entry.edit_number > live.edit_number_of(ward)
+        or not live.wards.has(ward) {
+      is_among(entry.author, people)
+    }
+  }
+}
+
 // Returns everyone who has set or unset one of a ward's own entries, unless that has been released.
 pub fn unreleased_authors(layers: Layers, ward: Name, live: Release) -> List<Person> {
+  claim has_unreleased_authors(result, layers, ward, live)
+
   var authors = List<Person>()
   overrides = layers.wards.get(ward) else return authors
   for drug, entry in overrides {
