@@ -87,6 +87,7 @@
   ward reaches the other.
 - A copy is refused with exit 1 if FROM doesn't exist, or else if NEW does. A name that `add-ward`
   wouldn't take is exit 2 in either place.
+- Once this version has saved the draft, one from before `copy-ward` refuses it.
 - A warning limit may equal a hard limit.
 - A ward that has been released can't be removed.
 - A voided approval stays void, even if the table is changed back.

@@ -37,7 +37,13 @@ code=$("$PROGRAM" review-all | awk '/^To approve:/ { print $4 }')
 as 61002 bob approve-all "$code" er icu nicu
 as 61003 cy approve-all "$code" er icu nicu
 as 61001 ann release                  # publishes all three
+
+as 61001 ann copy-ward nicu picu      # a new ward, with nicu's own zorvex and the shared ambrel
 ```
+
+`copy-ward FROM NEW` adds a ward with a copy of each of FROM's own entries, set in your name. It
+inherits the other shared entries, starts with no approvals, and is separate from then on. Anyone
+whose edit of FROM's own entries hasn't been released yet is an editor of the copy too.
 
 `review-all` can also be given the wards to cover. It shows each difference under a heading such as
 `changed zorvex in er, icu (shared, wider)`. `own` or `shared` says whose entry gives the new values,
@@ -89,9 +95,11 @@ The proofs cover calls that return, and trust the standard library.
   difference from the ward's last table would be the same, whatever stood in place of the entries
   that an approver has set or unset since that table was drafted. For a ward's first table, this
   covers only its own entries.
-- If `add-ward` or `unset` brings a shared entry, or its removal, into a ward's change, its author
-  becomes an editor, unless that entry has been released, as NOTES.md defines it. One that's newer
-  than every live table never counts as released, but telling which older ones do is only tested.
+- If `add-ward`, `copy-ward` or `unset` brings a shared entry, or its removal, into a ward's change,
+  its author becomes an editor, unless that entry has been released, as NOTES.md defines it. One that's
+  newer than every live table never counts as released, but telling which older ones do is only tested.
+- A copy's editors include whoever last set or unset each of the original ward's own entries, unless
+  that has been released there. Until the copy is released, they're editors of any copy of it too.
 - Editors stay on a change until it ends.
 - `approve` takes an approval just when it quotes the current change's code, and comes from someone
   who isn't a recorded editor and hasn't approved yet. It changes nothing else in the draft.
@@ -105,6 +113,8 @@ The proofs cover calls that return, and trust the standard library.
 - An edit leaves no approvals on any ward whose table it changes. Unless that table is now the live
   one, its hash is put up for approval, with the edit's maker as an editor. Every other ward keeps
   its approvals and its code.
+- Straight after a copy, the two wards have the same table, and the same values in their own entries.
+  Every other ward keeps its table, its approvals and its code.
 - A review compares the two tables whose hashes are in the change, the right way round. The
   differences that are worked out are complete, real and exact.
 
@@ -143,12 +153,13 @@ The proofs cover calls that return, and trust the standard library.
 - **Tested:** that a kill, a power cut or a failing disk leaves the old release or the new one, whole.
   That's simulated at each file operation, and the built program is also killed at its system calls.
 - **Tested:** in the same two ways, that `approve-all` saves all of its approvals or none.
+- **Tested:** by that simulation alone, that `copy-ward` saves the whole new ward or none of it.
 - **Tested:** whole histories. The proofs take one command at a time, and believe the saved author of
-  each entry. Runs of up to four steps on one drug, with new wards and releases among them, are
-  searched for someone approving their own change, and runs of up to six for a shared change that's
-  kept out unseen. Random runs of the real commands, through their saved files, are compared with a
-  plain model. Only that and the examples show that nobody is made an editor without cause, and that
-  an edit conflicts with an approval only as NOTES.md says.
+  each entry. Runs of up to four steps on one drug, with new wards, copies and releases among them,
+  are searched for someone approving their own change, and runs of up to six for a shared change
+  that's kept out unseen. Random runs of the real commands, through their saved files, are compared
+  with a plain model. Only that and the examples show that nobody is made an editor without cause, and
+  that an edit conflicts with an approval only as NOTES.md says.
 - **Tested:** that each command gives the rules what was saved, and then saves or publishes their
   answer. The proofs would allow a command that saved the old draft, or published nothing.
 - **Tested:** that a reader delays nobody, with every lock held that it could take, and that it
