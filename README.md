@@ -86,20 +86,24 @@ it, edits, approvals and releases are refused until it's removed. Upgrade while 
 since versions from before that file took turns by another lock.
 
 ## What's proved
-The proofs cover calls that return, and trust the standard library.
+The proofs cover the rules' answers, one command at a time, and trust the standard library. They don't
+show that a command finishes. Reading your command, saving the draft and printing are only tested.
+A ward's *change* is the new table that's waiting for release, with its editors and approvals.
 
 **Who approves**
 - A release can only hold a table along with approvals of its hash, for that ward, by two different
   people who aren't among its recorded editors.
-- No table goes live on the approval of someone whose recent entries made its change. Each
-  difference from the ward's last table would be the same, whatever stood in place of the entries
-  that an approver has set or unset since that table was drafted. For a ward's first table, this
-  covers only its own entries.
-- If `add-ward`, `copy-ward` or `unset` brings a shared entry, or its removal, into a ward's change,
-  its author becomes an editor, unless that entry has been released, as NOTES.md defines it. One that's
-  newer than every live table never counts as released, but telling which older ones do is only tested.
-- A copy's editors include whoever last set or unset each of the original ward's own entries, unless
-  that has been released there. Until the copy is released, they're editors of any copy of it too.
+- Nobody may approve a change that their own unreleased edit made. Only the three cases below are
+  proved, and in them an entry is *yours* only if you were the last to change or unset it. So once a
+  colleague alters any part of it, or sets its values elsewhere, you may be able to approve your own
+  numbers for another ward (see REVIEWS.md).
+  - No table goes live on your approval if it differs from the ward's live table because of an entry
+    of yours that's newer than that table. For a first table, this covers only the ward's own entries.
+  - If `add-ward`, `copy-ward` or `unset` brings your unreleased shared entry, or its removal, into a
+    ward's change, you become an editor. An entry that's newer than every live table always counts as
+    unreleased. Telling which older ones do is only tested.
+  - If a ward is copied while your override there, or its removal, is unreleased, you become an editor
+    of the copy. Until the copy is released, you become an editor of any copy of it too.
 - Editors stay on a change until it ends.
 - `approve` takes an approval just when it quotes the current change's code, and comes from someone
   who isn't a recorded editor and hasn't approved yet. It changes nothing else in the draft.
@@ -111,43 +115,46 @@ The proofs cover calls that return, and trust the standard library.
 - An edit writes just what was asked, or nothing. The rules only refuse one that names the wrong ward
   or entry, removes a live ward, or conflicts with an existing approval.
 - An edit leaves no approvals on any ward whose table it changes. Unless that table is now the live
-  one, its hash is put up for approval, with the edit's maker as an editor. Every other ward keeps
-  its approvals and its code.
+  one, it's put up for approval, with whoever made the edit as an editor. Every other ward keeps its
+  approvals and its code.
 - Straight after a copy, the two wards have the same table, and the same values in their own entries.
   Every other ward keeps its table, its approvals and its code.
-- A review compares the two tables whose hashes are in the change, the right way round. The
-  differences that are worked out are complete, real and exact.
+- `review` starts from the very tables, live and proposed, that its code stands for. Comparing two
+  tables finds every difference, with the exact values, and no others. That `review` prints them all,
+  with old and new the right way round, is only tested.
 
 **Many wards at once**
 - `review-all` covers just the named wards, or else those with a change and under two approvals. Its
   code is the hash of just those wards' codes.
-- The blocks that are worked out have each of those wards' differences from its live table, under
-  that ward's name, with the exact values and the right `own` or `shared`. They name no ward under a
-  difference that it doesn't have. Everything that those wards keep out is listed with them.
-- A difference counts as `wider` just when it changes the unit, lowers a minimum or raises a maximum.
-  Any other change to an entry lets no refused dose through, and drops no warning.
+- It finds each of those wards' differences from its live table, with the exact values and the right
+  `own` or `shared`, and puts a ward under a difference just when it has it. It also finds every
+  shared change that those wards keep out.
+- A changed entry counts as `wider` just when it has another unit, a lower minimum or a higher maximum.
+  Any other lets no refused dose through, and drops no warning. An added or removed drug never counts
+  as `wider`, so nothing in a ward's first table does.
 - The rules accept `approve-all` just when it quotes the code of the named wards' present changes,
   and `approve` would let the caller approve at least one. Each such ward gains that one approval. No
   other ward's change is touched, and a refusal approves nothing.
 - That one code can't stand for two different reviews rests on SHA-256, and is only tested. So is
-  printing the blocks, and their order.
+  the order of the differences.
 
 **Shared changes that a ward keeps out**
-- The list that's worked out for a ward has every drug that it keeps out and no other, each with the
-  author of the ward's entry. An entry counts as wider just when its unit differs, or it would allow
-  a dose, or pass one without a warning, that the shared entry wouldn't.
-- An edit lists each wider override of a shared entry that it changes, and takes none off the list
-  while it's still wider. A release only takes one off by publishing that ward's approved change,
-  drafted since the shared edit. That its review showed the line is only tested.
+- A ward's list has every drug whose shared change it keeps out, and no other, each with the author
+  of the override. An override counts as wider just when the shared entry is gone, has another unit,
+  or would refuse or warn about a dose where the override wouldn't.
+- Changing a shared entry puts each wider override of it on the list, and no edit takes one off while
+  it's still wider. A release only takes one off by publishing that ward's approved change, drafted
+  since the shared edit. That its review showed the line is only tested.
 
 **Releases**
 - The next release has the draft's table for each ward with two approvals, and every other ward's
   table and evidence stay as they were. No command publishes any other release.
-- Loading the draft drops a change just when its hash is the live one, and alters nothing else.
+- Loading the draft drops a change just when its table has gone live, and alters nothing else.
 - A table's text has a line for each drug and no others, with each limit's exact value under its own
   heading. Its hash is the SHA-256 of that text, and equal tables have the same text.
-- Only that text is written to a ward's file, and a release is only loaded if each file read as it.
-- `publish` renames the link only after calls to write, sync and read back a release have succeeded.
+- Only that text is written to a ward's file, and a release is refused if the file holds anything else.
+- `live` is only moved after the steps that write, sync and read back a release have succeeded. That
+  they act on the right folder is only tested.
 
 ## What's only tested, or checked at run time
 - **Tested:** that a kill, a power cut or a failing disk leaves the old release or the new one, whole.
@@ -155,7 +162,7 @@ The proofs cover calls that return, and trust the standard library.
 - **Tested:** in the same two ways, that `approve-all` saves all of its approvals or none.
 - **Tested:** by that simulation alone, that `copy-ward` saves the whole new ward or none of it.
 - **Tested:** whole histories. The proofs take one command at a time, and believe the saved author of
-  each entry. Runs of up to four steps on one drug, with new wards, copies and releases among them,
+  each entry. Runs of up to four steps on one limit, with new wards, copies and releases among them,
   are searched for someone approving their own change, and runs of up to six for a shared change
   that's kept out unseen. Random runs of the real commands, through their saved files, are compared
   with a plain model. Only that and the examples show that nobody is made an editor without cause, and
