@@ -94,3 +94,65 @@ These look deliberate, or follow from a gap that the documents name. I saw each 
   `import` and `release` each took under 1.5 s.
 
 Real sudo and a second account weren't tried.
+
+## 2027-01-08, of aa50465
+This second review looked where the first didn't, and found no new bug. The code is the same, so the
+two bugs above are still open.
+
+### For the owner to decide
+I saw each of these in the built program. They look deliberate, or follow from a gap that the
+documents name. The first matters most, since it takes only ordinary commands.
+- **You can help to sign off your own override of a shared tightening.** From the same start as above:
+  ```sh
+  as 61004 dee set nicu zorvex mg/h 1 2 8 10      # the live values, so it needs no approval
+  as 61001 ann set shared zorvex mg/h 1 2 4 5
+  as 61001 ann set shared ambrel mL/h 0 5 50 100
+  as 61004 dee approve nicu "$(code nicu)"        # the review has "own zorvex (set by dee) …"
+  as 61002 bob approve nicu "$(code nicu)"
+  as 61001 ann release
+  ```
+  The kept-out line is gone and nicu keeps 10, though only Bob accepted that independently. Should
+  the person whom such a line names count as an editor?
+- **One person with two user IDs counts as two,** even under one name, as when an account is made
+  again. A table went live as `edited by dee; approved by dee, bob`, and `verify` passed.
+- **Damage to who approved, or when, isn't noticed.** With a name, user ID or time altered in the live
+  evidence.json, `verify` still calls the record "complete and matches", and the next release copies
+  the wrong approver. README.md says "the evidence is hashed", but only the tables are.
+- **One person can discard a new ward that's ready to release.** `remove-ward` drops its overrides and
+  approvals for good, and prints only "Saved." and the wards that aren't affected. If a colleague
+  adds it again, whoever removed it can approve the looser, shared table.
+- **A killed release can leave a folder that looks published.** Killed at its rename, it leaves a whole
+  releases/000002, with `released_by` and `released_at`, for a table that was never live. That stays
+  after the approvals are voided, until something is published. Only the `next` link marks it, which
+  README.md doesn't mention, so it could mislead an audit.
+- **`verify` exits 0 if every release is lost.** With `live` and `releases` both gone, it prints
+  "Nothing is live yet.", even where `status` reports damage.
+- **The folders above the store aren't checked.** In one with mode 777, I swapped the store for one
+  that a member of staff owned, and `verify` passed it. The advised /var/lib isn't open like that.
+- **A stray file in the live folder stops the tool,** even `show`. An editor's swap file is enough.
+- **`05` is read as 5, and `1.000` as 1,** although `.5` and `5.` are refused as likely slips.
+- **Upgrading while a command runs loses an edit,** with "Saved." printed for both (from aadb29d).
+  README.md does say not to.
+
+A correction to the first review: a writer that's kept waiting isn't silent. After 10 s the library
+tells it to "end the run that has it", and adds advice about WASI that doesn't apply here.
+
+### Tried, with no bug found
+- 500 random stores, written by five earlier versions (3d5448c, 2c56de6, aadb29d, 05e011b, 9167609).
+  Each kept its tables, approvals and codes at the upgrade, and the old version refused it once saved.
+- 2,000 random runs of 90 steps that replay `review-all`'s printed blocks onto the live files, check
+  `own`, `shared` and `wider`, and give `approve-all` both fresh and stale codes.
+- 5,000 random runs of 60 steps that follow each entry's author through copies, removals and releases.
+  They follow whole entries, so they can't see bug 1. They do catch 2c56de6 leaving an author out.
+- 7,742 runs of ten commands, in a store where a release and an edit had already been killed, with
+  SIGKILL, EINTR, EACCES, EMFILE, ESTALE, EDQUOT or ENOLCK at a file call, and then a retry.
+- 5,234 flipped bits in the draft, the evidence and a live table. None gave a panic or a wrong limit.
+- Ten signals, halfway through an import and while waiting for the lock. Non-blocking pipes, a terminal
+  that hangs up, low limits on file size and open files, and a release stalled for 130 s.
+- Stray quotes, UTF-16, swapped columns and two CSV files joined; stray options and operands; user
+  names with quotes, backslashes and other scripts; empty tables, and names such as `null` and `limits`.
+- A linked `releases`, live table or draft.next, a pipe as `lock`, a default ACL that names an account,
+  and backups made by `cp -al` and `cp -rL`.
+- 2,000 releases with 36,000 reads alongside, and 200,000 drugs, where each command took under 1.3 s.
+
+Real sudo, a second account and a real power cut still haven't been tried.
