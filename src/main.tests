@@ -1181,6 +1181,46 @@ test "a copy and any other command act as if one ran after the other" with scena
   })
 }
 
+const editor_refusal = "you're an editor of this change, so others have to approve it"
+
+// Shared zorvex is live in nicu, with a hard_max of 10.
+fn with_nicu_live(scene: fn()) {
+  with_empty_store(() => {
+    _ = ok("{ann} set shared zorvex mg/h 1 2 8 10")
+    _ = ok("{ann} add-ward nicu")
+    approve_by_two("nicu")
+    _ = ok("{ann} release")
+    scene()
+  })
+}
+
+test "an account that's made again is the same person" with scenarios {
+  with_nicu_live(() => {
+    _ = ok("{dee} set nicu zorvex mg/h 1 2 8 1000")
+    _ = ok("{bob} {approval_of("nicu")}")
+    for (account, refusal, skip) in [
+      (
+        "SUDO_UID=1022 SUDO_USER=bob",
+        "you've already approved this change",
+        "you've already approved it",
+      ),
+      ("SUDO_UID=1024 SUDO_USER=dee", editor_refusal, "you're an editor"),
+    ] {
+      expect_refusal("{account} {approval_of("nicu")}", refusal)
+      expect_refusal("{account} {approval_of_all()}", "every ward would be skipped: nicu ({skip})")
+    }
+  })
+}
+
+test "an editor is named once, and is known by each account that they edited with" with scenarios {
+  with_nicu_live(() => {
+    _ = ok("{dee} set nicu zorvex mg/h 1 2 8 1000")
+    _ = ok("SUDO_UID=1024 SUDO_USER=dee set nicu zorvex mg/h 1 2 8 100")
+    expect ok("status").contains("(edited by dee)")
+    expect_refusal("SUDO_UID=1024 SUDO_USER=deirdre {approval_of("nicu")}", editor_refusal)
+  })
+}
+
 // The real commands, which keep nothing between them but the saved files.
 type Commands {}
 
