@@ -54,6 +54,20 @@ pub Change is Json
 
 pub fn Change.new(take proposal: Proposal) -> Change { Change { proposal, approvals: [] } }
 
+// Whether no approver has the user ID or the name of an editor or of another approver. This isn't a
+// claim of the type, since what was saved when only user IDs were compared still has to be read.
+spec fn Change.counts_nobody_twice(self) -> Bool {
+  every i in 0..@approvals.size {
+    approver = @approvals[i].person
+    (every editor in @proposal.editors {
+      editor.uid != approver.uid and editor.name != approver.name
+    })
+      and every j in 0..i {
+        @approvals[j].person.uid != approver.uid and @approvals[j].person.name != approver.name
+      }
+  }
+}
+
 pub data HasApproved { person: Person }
 
 // Adds people who had a hand in the change without altering its table, so its approvals stand.
@@ -62,6 +76,7 @@ pub fn Change.add_editors(edit self, people: [Person]) {
     every person in people { is_among(person, @proposal.editors) }
   }
 
+  claim if (old self).counts_nobody_twice() { @counts_nobody_twice() }
   claim if fails found {
     any approval in old @approvals { approval.person.uid == found.person.uid }
   }
@@ -87,6 +102,7 @@ pub spec fn Change.accepts(self, person: Person, code: Str) -> Bool {
 
 pub fn Change.approve(edit self, person: Person, code: Str, now: Moment) {
   claim succeeds == (old self).accepts(person, code)
+  claim if (old self).counts_nobody_twice() { @counts_nobody_twice() }
   claim @proposal == old @proposal
   claim if fails { @approvals == old @approvals }
   claim if succeeds {

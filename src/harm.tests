@@ -156,3 +156,38 @@ test "nor does a colleague's copy of a ward, or a copy of that copy" {
   moves += [:remove_ward("er"), :release("icu"), :release("er")]
   expect explore(history, moves, 4) > 0
 }
+
+// Any of three user IDs may go with any of three names.
+data Account { uid: Int where 1 <= it <= 3, name: Int where 1 <= it <= 3 }
+
+type Act = change_table | toggle_override | approve
+
+test "nobody counts twice in a change, under any accounts" (acts: List<(Account, Act)>) {
+  var history = released(common: 1, icu_own: 0, own: 0)
+  expect history.play(:write(ann, :common, 2))
+  var editors = List<Person>(), approvers = List<Person>()
+  for (account, act) in acts {
+    person = Person { uid: account.uid, name: "person-{account.name}" }
+    has_edited = editors.any(other => other.uid == person.uid or other.name == person.name)
+    has_approved = approvers.any(other => other.uid == person.uid or other.name == person.name)
+    match act {
+      :change_table => {
+        ambrel = table_of("ambrel", 10 + editors.size)
+        history.draft.apply(:put(nicu, ambrel), person, history.live)
+        editors.push(person)
+        approvers.clear()
+      }
+      // The override has the shared values, so the table stays as it is.
+      :toggle_override => {
+        expect history.play(:write(person, nicu, 2 - history.now[nicu])) == not has_approved
+        if not has_approved { editors.push(person) }
+      }
+      :approve => if has_edited or has_approved {
+        expect history.approve("nicu", person) fails
+      } else {
+        history.approve("nicu", person)
+        approvers.push(person)
+      }
+    }
+  }
+}
