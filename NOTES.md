@@ -4,6 +4,9 @@
 - May the author of a ward's unreleased entry approve a colleague's copy of that ward? The copies
   count as set by the colleague, which alone would allow it. Rule 1 doesn't, so for now that author
   is an editor of the copy too.
+- Should a change that was already waiting at the upgrade go live as "approved by bob, bob", or on an
+  approval that its editor gave under another user ID? Waiting changes are to keep their approvals,
+  and names are only compared "from now on", so for now it does. `status` shows the names.
 
 ## Rules that must always hold
 1. No changed table goes live unless two different people, neither of them its editor, approved its
@@ -44,7 +47,7 @@
     a copy with no live table, this also covers those who became its editors in this way
 - The author of a released shared entry may approve it for another ward, when a colleague adds the
   ward or removes its override, even if only one ward has accepted the entry.
-- A change that was waiting at an upgrade keeps the editors that it had.
+- A change that was waiting at an upgrade keeps the editors and approvals that it had.
 - An edit that leaves a table as it is, but would make one of its approvers an editor, is refused
   until the change is released or altered. That happens when an override with the shared values is
   set or unset.
@@ -102,7 +105,9 @@
   ward is called `shared`, and a ward's name has at most 251 bytes, to fit in a file's name.
 - A limit is zero or more, with at most 6 decimal places, and is never rounded. `.5`, `5.` and `1e3`
   are refused. Units are compared as they're written, and never converted.
-- People are told apart by user ID. Root and the store's owner can't edit, approve or release.
+- Two accounts with the same user ID or the same name are the same person. An editor is shown once,
+  and the evidence lists each account that they edited with.
+- Root and the store's owner can't edit, approve or release.
 - Anyone else may release, even an editor. With nothing approved, `release` succeeds and does nothing.
 - Old releases are kept. Going back to an old table is an edit, which needs approval like any other,
   and a `live` link that was moved back by hand counts as damage.

@@ -74,6 +74,9 @@ and they can't write the files themselves. Don't give them `SETENV`. Commands th
 sudo, and never wait or make anyone wait. Root and the service account are trusted: the evidence is
 hashed, but it isn't signed.
 
+The same user ID or the same name means the same person, so it's safe to rename an account or to make
+it again. Someone who changes both can't be recognized.
+
     draft.json            the entries, and the changes that are waiting
     releases/000001/      WARD.csv for each ward, and evidence.json: hashes, editors and approvals
     live                  a link to the live release

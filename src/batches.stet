@@ -102,8 +102,8 @@ pub type Refusal = wrong_code | all_skipped(Map<Name, Skip>)
 // Whether `approve` would let this person approve the change, given its code.
 spec fn may_approve(person: Person, change: Change?) -> Bool {
   change is some(found)
-    and every editor in found.proposal.editors { editor.uid != person.uid }
-    and every approval in found.approvals { approval.person.uid != person.uid }
+    and every editor in found.proposal.editors { not editor.is_same_as(person) }
+    and every approval in found.approvals { not approval.person.is_same_as(person) }
 }
 
 spec fn gains_approval(was: Change?, is_now: Change?, person: Person, at: Moment) -> Bool {

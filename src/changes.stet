@@ -3,22 +3,26 @@ import json { Json }
 import ./limits { Name }
 import ./sheets { Digest, Sheet }
 
-// People are told apart by their user ID alone, so renaming an account doesn't make a new person.
+// An account, as sudo reported it.
 pub data Person { uid: Int, name: Text }
 
-pub fn is_among(person: Person, people: [Person]) -> Bool {
-  claim result == any other in people { other.uid == person.uid }
+// Neither renaming an account nor making it again makes a new person.
+pub fn Person.is_same_as(self, other: Person) -> Bool { @uid == other.uid or @name == other.name }
 
-  people.any(other => other.uid == person.uid)
+pub fn is_among(person: Person, people: [Person]) -> Bool {
+  claim result == any other in people { other.is_same_as(person) }
+
+  people.any(other => other.is_same_as(person))
 }
 
+// Each of a person's accounts is kept, since they may come back with the ID or the name of any.
 pub fn add_person(edit people: List<Person>, person: Person) {
   claim (old people).is_prefix_of(people)
   claim every other: Person {
-    is_among(other, people) == (other.uid == person.uid or is_among(other, old people))
+    people.has(other) == (other == person or (old people).has(other))
   }
 
-  if not is_among(person, people) { people.push(person) }
+  people.push_unique(person)
 }
 
 pub data Proposal {
@@ -33,6 +37,13 @@ pub data Proposal {
 // is changed and then changed back has to be reviewed again.
 pub fn Proposal.code(self) -> Digest {
   sheets.digest_of("{@ward} {@edit_number} {@replaces else "new"} {@contents}")
+}
+
+// Earlier versions recorded just one name for each editor's user ID.
+pub fn Proposal.names_user_id_of(self, person: Person) -> Bool {
+  claim result == any editor in @editors { editor.uid == person.uid }
+
+  @editors.any(editor => editor.uid == person.uid)
 }
 
 pub data Approval { person: Person, at: Moment, contents: Digest }
@@ -68,21 +79,27 @@ spec fn Change.counts_nobody_twice(self) -> Bool {
   }
 }
 
+fn Change.is_approved_by(self, person: Person) -> Bool {
+  @approvals.any(approval => approval.person.is_same_as(person))
+}
+
 pub data HasApproved { person: Person }
 
 // Adds people who had a hand in the change without altering its table, so its approvals stand.
 pub fn Change.add_editors(edit self, people: [Person]) {
   claim if succeeds {
-    every person in people { is_among(person, @proposal.editors) }
+    every person in people { @proposal.editors.has(person) }
   }
 
   claim if (old self).counts_nobody_twice() { @counts_nobody_twice() }
   claim if fails found {
-    any approval in old @approvals { approval.person.uid == found.person.uid }
+    any approval in old @approvals { approval.person.is_same_as(found.person) }
   }
 
   for person in people {
-    if @approvals.any(approval => approval.person.uid == person.uid) { fail HasApproved { person } }
+    // A change from an earlier version may have an editor who approved it under another user ID.
+    if @proposal.editors.has(person) { continue }
+    if @is_approved_by(person) { fail HasApproved { person } }
     add_person(edit @proposal.editors, person)
   }
 }
@@ -96,8 +113,8 @@ pub table NotApproved | message: Str {
 // An approval is taken just when it's of this proposal, and by someone new who isn't an editor.
 pub spec fn Change.accepts(self, person: Person, code: Str) -> Bool {
   code == @proposal.code()
-    and every editor in @proposal.editors { editor.uid != person.uid }
-    and every approval in @approvals { approval.person.uid != person.uid }
+    and every editor in @proposal.editors { not editor.is_same_as(person) }
+    and every approval in @approvals { not approval.person.is_same_as(person) }
 }
 
 pub fn Change.approve(edit self, person: Person, code: Str, now: Moment) {
@@ -110,8 +127,8 @@ pub fn Change.approve(edit self, person: Person, code: Str, now: Moment) {
   }
 
   if code != @proposal.code() { fail NotApproved.wrong_code }
-  if @proposal.editors.any(editor => editor.uid == person.uid) { fail NotApproved.is_editor }
-  if @approvals.any(approval => approval.person.uid == person.uid) { fail NotApproved.repeated }
+  if is_among(person, @proposal.editors) { fail NotApproved.is_editor }
+  if @is_approved_by(person) { fail NotApproved.repeated }
   @approvals.push(Approval { person, at: now, contents: @proposal.contents })
 }
 

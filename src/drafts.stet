@@ -1,6 +1,6 @@
 // The tables as they're being edited, with a change for each ward whose table isn't the live one.
 import json { Json }
-import ./changes { Approval, Approved, Change, Person, Proposal, add_person, is_among }
+import ./changes { Approval, Approved, Change, Person, Proposal, add_person }
 import ./layers { BadEdit, Edit, Layers }
 import ./limits { Name }
 import ./makers
@@ -31,8 +31,7 @@ spec fn same_table(was: Layers, now: Layers, ward: Name) -> Bool {
 // Whether a change, if there is one, has no approvals and has this person among its editors.
 spec fn is_fresh(change: Change?, editor: Person) -> Bool {
   if change is some(fresh) {
-    fresh.approvals.size == 0
-      and any each_editor in fresh.proposal.editors { each_editor.uid == editor.uid }
+    fresh.approvals.size == 0 and fresh.proposal.editors.has(editor)
   }
 }
 
@@ -48,7 +47,7 @@ spec fn is_kept(was: Change?, now: Change?) -> Bool {
 // Whether a ward's change, if it has one, names everyone whose entries are behind it after an edit.
 spec fn names_makers(change: Change?, was: Layers, now: Layers, ward: Name, live: Release) -> Bool {
   if change is some(found) {
-    makers.has_recent_authors(found.proposal.editors, now, ward, live)
+    makers.has_recent_authors(author => found.proposal.editors.has(author), now, ward, live)
       and makers.has_uncovered_authors(found.proposal.editors, was, now, ward, live)
   }
 }
@@ -60,14 +59,14 @@ spec fn keeps_editors(was: Change?, now: Change?) -> Bool {
 }
 
 spec fn has_approved(person: Person, change: Change?) -> Bool {
-  change is some(found) and any approval in found.approvals { approval.person.uid == person.uid }
+  change is some(found) and any approval in found.approvals { approval.person.is_same_as(person) }
 }
 
 // Whether these people include everyone whose unreleased edits a copy of this ward takes over.
 spec fn Draft.has_copied_authors(self, people: [Person], from: Name, live: Release) -> Bool {
   makers.has_unreleased_authors(people, @layers, from, live)
     and if not live.wards.has(from) and @copied_authors.get(from) is some(earlier) {
-      every person in earlier { is_among(person, people) }
+      every person in earlier { people.has(person) }
     }
 }
 
@@ -177,9 +176,7 @@ pub fn Draft.apply(edit self, action: Edit, editor: Person, live: Release) {
 
     invariant every name, change in pending {
       every person: Person {
-        if is_among(person, copied_authors.get(name) else []) {
-          is_among(person, change.proposal.editors)
-        }
+        if (copied_authors.get(name) else []).has(person) { change.proposal.editors.has(person) }
       }
     }
 
@@ -240,7 +237,7 @@ fn Draft.change_after(
   claim if succeeds { names_makers(result, @layers, edited, ward, live) }
   claim if succeeds and result is some(change) {
     every person: Person {
-      if is_among(person, copied_authors) { is_among(person, change.proposal.editors) }
+      if copied_authors.has(person) { change.proposal.editors.has(person) }
     }
   }
 
@@ -259,7 +256,7 @@ fn Draft.change_after(
   if live.wards.get(ward) is some(approved) and approved.sheet.rows == now { return none }
   var editors = copy @pending.get(ward)?.proposal.editors else []
   for index, author in authors {
-    invariant every added in authors[..index] { is_among(added, editors) }
+    invariant every added in authors[..index] { editors.has(added) }
     invariant if @pending.get(ward) is some(was) { was.proposal.editors.is_prefix_of(editors) }
 
     add_person(edit editors, author)
@@ -267,7 +264,7 @@ fn Draft.change_after(
 
   add_person(edit editors, editor)
   prove every person: Person {
-    if is_among(person, authors) { is_among(person, editors) }
+    if authors.has(person) { editors.has(person) }
   }
 
   contents = Sheet(now).digest
@@ -385,7 +382,12 @@ spec fn is_change_for(pending: Change?, entries: Layers, ward: Name, live: Relea
 pub spec fn Draft.has_every_editor(self, live: Release) -> Bool {
   (every ward, _ in @layers.wards { live.edit_number_of(ward) <= @edit_count })
     and every ward, change in @pending {
-      makers.has_recent_authors(change.proposal.editors, @layers, ward, live)
+      makers.has_recent_authors(
+        author => change.proposal.names_user_id_of(author),
+        @layers,
+        ward,
+        live,
+      )
     }
 }
 
@@ -400,7 +402,7 @@ pub fn Draft.check_editors(self, live: Release) {
 
   for ward, change in @pending {
     authors = makers.recent_authors(@layers, ward, live)
-    if not authors.all(author => is_among(author, change.proposal.editors)) {
+    if not authors.all(author => change.proposal.names_user_id_of(author)) {
       fail Mismatch { ward }
     }
   }

@@ -1221,6 +1221,19 @@ test "an editor is named once, and is known by each account that they edited wit
   })
 }
 
+// An earlier version let Ann approve her own change, or Bob approve it twice, under a new user ID.
+test "what was approved when only user IDs were compared keeps its approvals" with scenarios {
+  with_empty_store(() => {
+    name = each("ann", "bob")
+    saved = approved_draft.utf8() else panic("it's JSON")
+    write_file("store/draft.json", saved.replace(`"name":"cy"`, "\"name\":\"{name}\""))
+    _ = ok("{eve} add-ward hdu")
+    people = "(edited by ann; approved by bob, {name})"
+    expect ok("{ann} release").contains("icu: published {people}")
+    expect ok("verify").contains(people)
+  })
+}
+
 // The real commands, which keep nothing between them but the saved files.
 type Commands {}
 

@@ -1,6 +1,6 @@
 // Who had a hand in a ward's change, besides those whose edits changed its table. An edit can leave
 // the table as it is, and yet be all that makes it differ from the live one later.
-import ./changes { Person, add_person, is_among }
+import ./changes { Person, add_person }
 import ./layers { Layers }
 import ./limits { Name }
 import ./releases { Release }
@@ -42,23 +42,23 @@ pub spec fn has_unreviewed_authors(
         and not was.inherits(ward, drug)
         and not (live.wards.has(ward) and entry.limits == live.limits_of(ward, drug))
         and every other, _ in live.wards { entry.edit_number > live.edit_number_of(other) } {
-      is_among(entry.author, people)
+      people.has(entry.author)
     }
   }
 }
 
 // Returns the authors of the entries that are behind a ward's change after an edit.
 pub fn after_edit(was: Layers, now: Layers, ward: Name, live: Release) -> List<Person> {
-  claim has_recent_authors(result, now, ward, live)
+  claim has_recent_authors(author => result.has(author), now, ward, live)
   claim has_uncovered_authors(result, was, now, ward, live)
 
   recent_authors(now, ward, live) + uncovered_authors(was, now, ward, live)
 }
 
-// Whether these people include everyone who has set or unset an entry behind one of the ward's
-// differences, since its live table was drafted.
+// Whether everyone is named who last set or unset an entry behind one of the ward's differences,
+// since its live table was drafted.
 pub spec fn has_recent_authors(
-  people: [Person],
+  is_named: fn(Person) -> Bool,
   layers: Layers,
   ward: Name,
   live: Release,
@@ -67,21 +67,21 @@ pub spec fn has_recent_authors(
   drafted = live.edit_number_of(ward)
   every drug: Name {
     if tables.limits_for(layers.common, overrides, drug) != live.limits_of(ward, drug) {
-      is_accounted_for(overrides.get(drug), drafted, people)
+      is_accounted_for(overrides.get(drug), drafted, is_named)
         and if live.wards.has(ward) and overrides.get(drug)?.limits is none {
-          is_accounted_for(layers.common.get(drug), drafted, people)
+          is_accounted_for(layers.common.get(drug), drafted, is_named)
         }
     }
   }
 }
 
-spec fn is_accounted_for(entry: Entry?, drafted: Int, people: [Person]) -> Bool {
-  if entry is some(found) and found.edit_number > drafted { is_among(found.author, people) }
+spec fn is_accounted_for(entry: Entry?, drafted: Int, is_named: fn(Person) -> Bool) -> Bool {
+  if entry is some(found) and found.edit_number > drafted { is_named(found.author) }
 }
 
 // The shared entries of a ward that has no live table are left to `uncovered_authors`.
 pub fn recent_authors(layers: Layers, ward: Name, live: Release) -> List<Person> {
-  claim has_recent_authors(result, layers, ward, live)
+  claim has_recent_authors(author => result.has(author), layers, ward, live)
 
   var authors = List<Person>()
   overrides = layers.wards.get(ward) else return authors
@@ -89,7 +89,7 @@ pub fn recent_authors(layers: Layers, ward: Name, live: Release) -> List<Person>
   for drug, entry in overrides {
     invariant every name: Name {
       if not _rest.has(name) and differs(layers.common, overrides, ward, name, live) {
-        is_accounted_for(overrides.get(name), drafted, authors)
+        is_accounted_for(overrides.get(name), drafted, author => authors.has(author))
       }
     }
 
@@ -102,9 +102,9 @@ pub fn recent_authors(layers: Layers, ward: Name, live: Release) -> List<Person>
   for drug, entry in layers.common {
     invariant every name: Name {
       if differs(layers.common, overrides, ward, name, live) {
-        is_accounted_for(overrides.get(name), drafted, authors)
+        is_accounted_for(overrides.get(name), drafted, author => authors.has(author))
           and if not _rest.has(name) and layers.inherits(ward, name) {
-            is_accounted_for(layers.common.get(name), drafted, authors)
+            is_accounted_for(layers.common.get(name), drafted, author => authors.has(author))
           }
       }
     }
@@ -130,7 +130,7 @@ pub spec fn has_uncovered_authors(
   live: Release,
 ) -> Bool {
   every drug, entry in now.common {
-    if is_uncovered(drug, entry, was, now, ward, live) { is_among(entry.author, people) }
+    if is_uncovered(drug, entry, was, now, ward, live) { people.has(entry.author) }
   }
 }
 
@@ -166,7 +166,7 @@ fn uncovered_authors(was: Layers, now: Layers, ward: Name, live: Release) -> Lis
   for drug, entry in now.common {
     invariant every name, done in now.common {
       if not _rest.has(name) and is_uncovered(name, done, was, now, ward, live) {
-        is_among(done.author, authors)
+        authors.has(done.author)
       }
     }
 
@@ -192,7 +192,7 @@ pub spec fn has_unreleased_authors(
     if (entry.limits is not none and entry.limits != live.limits_of(ward, drug))
         or entry.edit_number > live.edit_number_of(ward)
         or not live.wards.has(ward) {
-      is_among(entry.author, people)
+      people.has(entry.author)
     }
   }
 }

@@ -75,7 +75,12 @@ pub fn progress(change: Change) -> Text {
 }
 
 fn people(change: Change) -> Text {
-  edited = "edited by {names(change.proposal.editors)}"
+  var editors = List<Person>()
+  for account in change.proposal.editors {
+    if not changes.is_among(account, editors) { editors.push(account) }
+  }
+
+  edited = "edited by {names(editors)}"
   if change.approvals.is_empty() { edited } else { "{edited}; approved by {approvers(change)}" }
 }
 
