@@ -1234,6 +1234,46 @@ test "what was approved when only user IDs were compared keeps its approvals" wi
   })
 }
 
+test "a colleague's edit of an entry doesn't free its author to approve it elsewhere"
+    with scenarios {
+  with_nicu_live(() => {
+    (place, last_step, ward) = each(
+      ("nicu", "copy-ward nicu picu", "picu"),
+      ("shared", "add-ward picu", "picu"),
+      ("shared", "unset nicu zorvex", "nicu"),
+    )
+    if ward == "nicu" { _ = ok("{eve} set nicu zorvex mg/h 1 2 8 10") }
+    _ = ok("{dee} set {place} zorvex mg/h 1 2 8 1000")
+    _ = ok("{eve} set {place} zorvex mg/h 1 3 8 1000")
+    if each(false, true) { _ = ok("{eve} set {place} zorvex mg/h 1 2 8 1000") }
+    _ = ok("{eve} {last_step}")
+    expect_refusal("{dee} {approval_of(ward)}", editor_refusal)
+  })
+}
+
+test "every editor of a ward's waiting change is an editor of its copy" with scenarios {
+  with_nicu_live(() => {
+    _ = ok("{dee} set shared zorvex mg/h 1 2 8 1000")
+    _ = ok("{eve} import nicu", ok("show nicu"))
+    _ = ok("{eve} copy-ward nicu picu")
+    expect_refusal("{dee} {approval_of("picu")}", editor_refusal)
+  })
+}
+
+// The program wrote this draft when an entry had only its last author. Dee has set shared zorvex,
+// with a hard_max of 1000, and there's no ward.
+const no_wards_draft: [u8] = embed "samples/no-wards-draft.json"
+
+test "an edit from an earlier version is remembered once it's replaced" with scenarios {
+  with_empty_store(() => {
+    write_file("store/draft.json", no_wards_draft)
+    expect ok("{eve} set shared zorvex mg/h 1 3 8 1000") == "Saved.\n"
+    expect ok("{eve} add-ward picu") == "Saved.\npicu: changed\n"
+    code = "09dd7dfb6ddffe30827eaa0040faa06801b8393c36273c4bc87a7797c144417c"
+    expect_refusal("SUDO_UID=61004 SUDO_USER=dee approve picu {code}", editor_refusal)
+  })
+}
+
 // The real commands, which keep nothing between them but the saved files.
 type Commands {}
 
