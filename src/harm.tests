@@ -4,6 +4,7 @@
 import ./changes { Person }
 import ./drafts { Draft }
 import ./layers { Edit, Scope }
+import ./limits
 import ./releases { Release }
 import ./samples { ann, bob, cy, dee, noon, table_of }
 
@@ -31,6 +32,7 @@ data History {
 
 type Move =
   | write(Person, Scope, Int)
+  | touch(Scope)  // Ann changes an entry's warn_max, and leaves its hard_max as she found it.
   | add_ward(Text)
   | copy_ward(Person, from: Text, new: Text)
   | remove_ward(Text)
@@ -49,6 +51,13 @@ fn History.play(edit self, move: Move) -> Bool {
       @draft.apply(action, editor, @live) catch _ { return false }
       @now[scope] = value
       if editor != dee { @without_dee[scope] = value }
+    }
+    :touch(scope) => {
+      if @now[scope] == 0 { return false }
+      layer = if scope is :ward(ward) { @draft.layers.wards[ward] } else { @draft.layers.common }
+      warn_max = if layer["zorvex"].limits?.warn_max == 0 { "1" } else { "0" }
+      row = limits.parse_row(["zorvex", "mg/h", "0", "0", warn_max, "{@now[scope]}"])
+      @draft.apply(:put(scope, Map.of_pairs([(row.drug, row.limits)])), ann, @live)
     }
     :add_ward(ward) => @draft.apply(:add_ward(ward), ann, @live) catch _ { return false }
     :copy_ward(editor, from, new) => {
@@ -154,6 +163,15 @@ test "nor does a colleague's copy of a ward, or a copy of that copy" {
   moves += [:add_ward("er"), :copy_ward(ann, "icu", "er"), :copy_ward(dee, "icu", "er")]
   moves += [:copy_ward(ann, "icu", "nicu"), :copy_ward(ann, "er", "nicu")]
   moves += [:remove_ward("er"), :release("icu"), :release("er")]
+  expect explore(history, moves, 4) > 0
+}
+
+test "nor does a colleague's change to another part of the entry" {
+  set_time_limit(120s)
+  history = released(common: each(0..=1), icu_own: each(0..=1), own: each(none, 0, 1))
+  var moves = writes(dee, [:common, icu]) + [:touch(:common), :touch(icu), :touch(nicu)]
+  moves += [:write(ann, nicu, 0), :add_ward("nicu"), :copy_ward(ann, "icu", "nicu")]
+  moves += [:write(ann, :common, 2), :release("icu"), :release("nicu")]
   expect explore(history, moves, 4) > 0
 }
 

@@ -35,7 +35,12 @@ pub type Step =
 // Stands for a code: a ward, and the time when its table last changed.
 type Version = (Int, Int)
 
-data Cell { value: Int = 0, author: Int = 0, written_at: Int = 0 }
+data Cell {
+  value: Int = 0,
+  author: Int = 0,
+  written_at: Int = 0,
+  replaced: List<(Int, Int)> = [],  // who made each edit that was replaced unreleased, and when
+}
 
 data ModelWard {
   exists: Bool = false,
@@ -45,7 +50,6 @@ data ModelWard {
   live_changed_at: Int = 0,
   editors: Set<Int> = Set(),
   approvers: Set<Int> = Set(),
-  taken_over: Set<Int> = Set(),  // those whose unreleased edits were copied into it
 }
 
 data Model {
@@ -61,6 +65,16 @@ fn Model.cell(self, ward: Int, drug: Int) -> Cell {
 
 fn Model.values(self, ward: Int) -> List<Int> { [@cell(ward, 0).value, @cell(ward, 1).value] }
 
+// Who made each of a cell's unreleased edits, and when.
+fn Model.unreleased(self, place: Int?, drug: Int) -> List<(Int, Int)> {
+  cell = if place is some(ward) { @wards[ward].own[drug] } else { @common[drug] }
+  (cell.replaced + [(cell.author, cell.written_at)]).filter(((_, time)) => {
+    if place is some(ward) { return time > @wards[ward].live_changed_at }
+    time > 0
+      and not @wards.any(ward => ward.own[drug].written_at == 0 and ward.live_changed_at >= time)
+  })
+}
+
 // Each of the model's commands returns whether it was accepted.
 fn Model.write(edit self, who: Int, place: Int?, values: [(Int, Int)]) -> Bool {
   if place is some(ward) and not @wards[ward].exists { return false }
@@ -68,7 +82,9 @@ fn Model.write(edit self, who: Int, place: Int?, values: [(Int, Int)]) -> Bool {
   edit cells = if place is some(ward) { @wards[ward].own } else { @common }
   for (drug, value) in values {
     if value == 0 and cells[drug].value == 0 { return false }
-    if cells[drug].value != value { cells[drug] = Cell { value, author: who, written_at: @time } }
+    if cells[drug].value == value { continue }
+    replaced = before.unreleased(place, drug)
+    cells[drug] = Cell { value, author: who, written_at: @time, replaced }
   }
 
   @finish_edit(who, before)
@@ -85,16 +101,15 @@ fn Model.copy_ward(edit self, who: Int, from: Int, new: Int) -> Bool {
   if not @wards[from].exists or @wards[new].exists { return false }
   before = copy self
   original = before.wards[from]
-  var ward = ModelWard { exists: true, taken_over: original.taken_over }
+  var ward = ModelWard { exists: true, editors: original.editors }
   for drug, cell in original.own {
     if cell.value > 0 {
-      ward.own[drug] = Cell { ..cell, author: who, written_at: @time }
+      ward.own[drug] = Cell { value: cell.value, author: who, written_at: @time }
     }
 
-    if cell.written_at > original.live_changed_at { ward.taken_over.add(cell.author) }
+    for (author, _) in @unreleased(from, drug) { ward.editors.add(author) }
   }
 
-  ward.editors = ward.taken_over
   @wards[new] = ward
   @finish_edit(who, before)
 }
@@ -135,12 +150,16 @@ fn Model.authors(self, index: Int, drug: Int, before: Model) -> List<Int> {
   if is_shown and own.written_at > ward.live_changed_at { authors.push(own.author) }
   if own.value > 0 or common.written_at == 0 { return authors }
 
-  is_recent = ward.live is not none and common.written_at > ward.live_changed_at
+  if ward.live is not none and common.written_at > ward.live_changed_at {
+    authors.push(common.author)
+  }
+
   is_uncovered = not before.wards[index].exists or before.wards[index].own[drug].value > 0
-  is_released = @wards.any(
-    other => other.own[drug].written_at == 0 and other.live_changed_at >= common.written_at
-  )
-  if is_recent or (is_uncovered and not is_released) { authors.push(common.author) }
+  is_edited = common.written_at == @time
+  for (author, time) in @unreleased(none, drug) {
+    if is_uncovered or (is_edited and time > ward.live_changed_at) { authors.push(author) }
+  }
+
   authors
 }
 
