@@ -1,9 +1,6 @@
 # Notes
 
 ## Open questions about the spec
-- May the author of a ward's unreleased entry approve a colleague's copy of that ward? The copies
-  count as set by the colleague, which alone would allow it. Rule 1 doesn't, so for now that author
-  is an editor of the copy too.
 - Should a change that was already waiting at the upgrade go live as "approved by bob, bob", or on an
   approval that its editor gave under another user ID? Waiting changes are to keep their approvals,
   and names are only compared "from now on", so for now it does. `status` shows the names.
@@ -36,15 +33,17 @@
 - Every account may read the store, so that reviews need no sudo.
 - All of these are a table's editors, so a pharmacy needs two people who stay out of each change:
   - everyone whose edit changed the ward's table since it last matched the live one
-  - for each drug that differs from the live table, whoever set or unset the ward's entry for it, or
-    the shared entry that the ward inherits, since that table was drafted. For a ward with no live
-    table, this covers only its own entries
-  - whoever set or unset a shared entry that comes into a change by `add-ward`, `copy-ward` or an
-    override's removal, however long ago, unless that entry has been released. It has been if some
-    ward that has never overridden the drug has it in a live table that was drafted since
-  - for a copy's first table, whoever had last set or unset each of the original ward's own entries,
-    unless that was in a live table of the original that was drafted since. If the original is itself
-    a copy with no live table, this also covers those who became its editors in this way
+  - for each drug that differs from the live table, whoever last set or unset the ward's entry for
+    it, or the shared entry that the ward inherits, since that table was drafted. For a ward with no
+    live table, this covers only its own entries
+  - everyone with an unreleased edit of a shared entry that comes into the change by `add-ward`,
+    `copy-ward` or an override's removal, however long ago, and even if their values were replaced.
+    If it comes in by being edited again, this covers the edits since the live table was drafted
+  - for a copy's first table, everyone with an unreleased edit of the original ward's own entries,
+    and every editor of the change that the original had waiting
+- An edit of a shared entry is *released* if some ward that has never overridden the drug has a live
+  table that was drafted since, and it stays so once it's replaced. An edit of a ward's own entry is
+  released once that ward has such a table. Setting and unsetting are both edits.
 - The author of a released shared entry may approve it for another ward, when a colleague adds the
   ward or removes its override, even if only one ward has accepted the entry.
 - A change that was waiting at an upgrade keeps the editors and approvals that it had.
@@ -90,7 +89,8 @@
   ward reaches the other.
 - A copy is refused with exit 1 if FROM doesn't exist, or else if NEW does. A name that `add-ward`
   wouldn't take is exit 2 in either place.
-- Once this version has saved the draft, one from before `copy-ward` refuses it.
+- Earlier versions recorded only the last edit of each entry, so those before it make no editors.
+- Once this version has saved the draft, an earlier one refuses it.
 - A warning limit may equal a hard limit.
 - A ward that has been released can't be removed.
 - A voided approval stays void, even if the table is changed back.

@@ -43,7 +43,12 @@ as 61001 ann copy-ward nicu picu      # a new ward, with nicu's own zorvex and t
 
 `copy-ward FROM NEW` adds a ward with a copy of each of FROM's own entries, set in your name. It
 inherits the other shared entries, starts with no approvals, and is separate from then on. Anyone
-whose edit of FROM's own entries hasn't been released yet is an editor of the copy too.
+whose edit of FROM's own entries hasn't been released yet is an editor of the copy too, and so is
+every editor of the change that FROM has waiting.
+
+Until your edit of an entry is released, you're an editor of the changes that it comes into, even if a
+colleague has replaced your values. But values that someone types or imports elsewhere count as theirs
+alone: if a colleague pipes `show nicu` into `import picu`, you can approve your own numbers there.
 
 `review-all` can also be given the wards to cover. It shows each difference under a heading such as
 `changed zorvex in er, icu (shared, wider)`. `own` or `shared` says whose entry gives the new values,

@@ -12,12 +12,13 @@ pub type Draft {
   edit_count: Size,
   pub readonly layers: Layers,
   pub readonly pending: Map<Name, Change>,
-  // Those whose unreleased edits each copied ward took over, since its entries don't name them.
-  copied_authors: Map<Name, List<Person>> = Map(),
 }
   claim every ward, change in @pending { change.proposal.ward == ward }
 
-pub Draft is Json { is_saved = true }
+pub Draft is Json {
+  is_saved = true
+  removed = ["copied_authors"]
+}
 
 pub fn Draft.new() -> Draft { Draft { edit_count: 0, layers: Layers {}, pending: Map() } }
 
@@ -49,6 +50,7 @@ spec fn names_makers(change: Change?, was: Layers, now: Layers, ward: Name, live
   if change is some(found) {
     makers.has_recent_authors(author => found.proposal.editors.has(author), now, ward, live)
       and makers.has_uncovered_authors(found.proposal.editors, was, now, ward, live)
+      and makers.has_replaced_authors(found.proposal.editors, was, now, ward, live)
   }
 }
 
@@ -60,14 +62,6 @@ spec fn keeps_editors(was: Change?, now: Change?) -> Bool {
 
 spec fn has_approved(person: Person, change: Change?) -> Bool {
   change is some(found) and any approval in found.approvals { approval.person.is_same_as(person) }
-}
-
-// Whether these people include everyone whose unreleased edits a copy of this ward takes over.
-spec fn Draft.has_copied_authors(self, people: [Person], from: Name, live: Release) -> Bool {
-  makers.has_unreleased_authors(people, @layers, from, live)
-    and if not live.wards.has(from) and @copied_authors.get(from) is some(earlier) {
-      every person in earlier { people.has(person) }
-    }
 }
 
 pub fn Draft.apply(edit self, action: Edit, editor: Person, live: Release) {
@@ -106,17 +100,12 @@ pub fn Draft.apply(edit self, action: Edit, editor: Person, live: Release) {
     }
   }
 
-  // Nobody can approve their own unreleased entry in a copy, or in a copy of that.
+  // Nobody can approve a copy of their own unreleased entry, or of a change that they've edited.
   claim if succeeds and action is :copy_ward(from, new) and @pending.get(new) is some(change) {
-    (old self).has_copied_authors(change.proposal.editors, from, live)
-      and (old self).has_copied_authors(@copied_authors.get(new) else [], from, live)
-  }
-
-  // No edit forgets those authors until the copy is released or removed.
-  claim every ward, _ in old @layers.wards {
-    if @layers.wards.has(ward) and not live.wards.has(ward) {
-      @copied_authors.get(ward) == (old @copied_authors).get(ward)
-    }
+    makers.has_unreleased_authors(change.proposal.editors, old @layers, from, live)
+      and if (old @pending).get(from) is some(original) {
+        every person in original.proposal.editors { change.proposal.editors.has(person) }
+      }
   }
 
   // Each table that it changes is put up for approval, unless it's now the live one.
@@ -131,7 +120,7 @@ pub fn Draft.apply(edit self, action: Edit, editor: Person, live: Release) {
   // It writes just what was asked, under a number that no earlier edit had.
   claim if succeeds {
     @edit_count == old @edit_count + 1
-      and @layers.is_edit_of(old @layers, action, editor, @edit_count)
+      and @layers.is_edit_of(old @layers, action, editor, @edit_count, live)
   }
 
   claim if fails { identical(self, old self) }
@@ -148,8 +137,7 @@ pub fn Draft.apply(edit self, action: Edit, editor: Person, live: Release) {
 
   if action is :remove_ward(ward) and live.wards.has(ward) { fail BadEdit.ward_is_live(ward) }
   var edited = copy @layers
-  edited.apply(action, editor, @edit_count + 1)
-  copied_authors = @copied_authors_after(action, live)
+  edited.apply(action, editor, @edit_count + 1, live)
 
   var pending = Map<Name, Change>()
   for ward, _ in edited.wards {
@@ -174,34 +162,25 @@ pub fn Draft.apply(edit self, action: Edit, editor: Person, live: Release) {
       }
     }
 
-    invariant every name, change in pending {
-      every person: Person {
-        if (copied_authors.get(name) else []).has(person) { change.proposal.editors.has(person) }
-      }
+    invariant if action is :copy_ward(from, new) and pending.get(new) is some(change) {
+      every person in @copied_editors(from, live) { change.proposal.editors.has(person) }
     }
 
-    copied = copied_authors.get(ward) else []
+    copied = if action is :copy_ward(from, new) and new == ward {
+      @copied_editors(from, live)
+    } else {
+      []
+    }
+
     if @change_after(edited, ward, editor, copied, live) is some(change) { pending[ward] = change }
   }
 
-  self = Draft { edit_count: @edit_count + 1, layers: edited, pending, copied_authors }
+  self = Draft { edit_count: @edit_count + 1, layers: edited, pending }
 }
 
-// They're kept until the copy is released or removed, so that a copy of it takes them over too.
-fn Draft.copied_authors_after(self, action: Edit, live: Release) -> Map<Name, List<Person>> {
-  claim if action is :copy_ward(from, new) {
-    result.get(new) is some(people) and @has_copied_authors(people, from, live)
-  }
-
-  var authors = copy @copied_authors
-  authors.retain((ward, _) => not live.wards.has(ward) and action != :remove_ward(ward))
-  if action is :copy_ward(from, new) {
-    var people = makers.unreleased_authors(@layers, from, live)
-    for person in authors.get(from) else [] { add_person(edit people, person) }
-    authors[new] = people
-  }
-
-  authors
+// A copy's entries are in its maker's name, so only its change records these people.
+fn Draft.copied_editors(self, from: Name, live: Release) -> List<Person> {
+  makers.unreleased_authors(@layers, from, live) + (@pending.get(from)?.proposal.editors else [])
 }
 
 // Returns a ward's change once the layers have been edited, or none if its table is the live one.
@@ -210,7 +189,7 @@ fn Draft.change_after(
   edited: Layers,
   ward: Name,
   editor: Person,
-  copied_authors: [Person],
+  copied_editors: [Person],
   live: Release,
 ) -> Change? {
   claim if succeeds {
@@ -237,7 +216,7 @@ fn Draft.change_after(
   claim if succeeds { names_makers(result, @layers, edited, ward, live) }
   claim if succeeds and result is some(change) {
     every person: Person {
-      if copied_authors.has(person) { change.proposal.editors.has(person) }
+      if copied_editors.has(person) { change.proposal.editors.has(person) }
     }
   }
 
@@ -245,7 +224,7 @@ fn Draft.change_after(
   is_same = @layers.table_of(ward) == now
   if is_same and not @pending.has(ward) { return none }
 
-  authors = makers.after_edit(@layers, edited, ward, live) + copied_authors
+  authors = makers.after_edit(@layers, edited, ward, live) + copied_editors
   if is_same {
     // This edit may not void an approval, so it's refused if it would make one unfair.
     var kept = copy @pending[ward]
@@ -292,7 +271,6 @@ pub fn Draft.approve(edit self, ward: Name, person: Person, code: Str, now: Mome
   }
 
   claim identical(@layers, old @layers) and @edit_count == old @edit_count
-  claim @copied_authors == old @copied_authors
 
   edit change = @pending.get(ward) else fail NothingPending { ward }
   change.approve(person, code, now)
@@ -418,7 +396,6 @@ pub fn Draft.reconcile(edit self, live: Release) {
   }
 
   claim identical(@layers, old @layers) and @edit_count == old @edit_count
-  claim @copied_authors == old @copied_authors
 
   // A draft is refused just when one of its wards doesn't match.
   claim if succeeds {

@@ -1,6 +1,6 @@
 import ./changes { NotApproved }
 import ./kept_out
-import ./samples { ann, bob, cy, dee, noon, table_of }
+import ./samples { ann, bob, cy, dee, eve, noon, table_of }
 
 fn Draft.approve_as(edit self, ward: Name, people: [Person]) {
   code = @pending[ward].proposal.code()
@@ -94,7 +94,7 @@ test "a draft that no edit could have left is refused" {
   var draft = approved_draft()
   live = draft.release(Release.none_yet())
   var tampered = each(approved_draft(), copy draft)
-  tampered.layers.apply(:put(:common, table_of("zorvex", 500)), ann, 5)
+  tampered.layers.apply(:put(:common, table_of("zorvex", 500)), ann, 5, live)
   expect tampered.reconcile(each(Release.none_yet(), copy live)) fails Mismatch { ward: "icu" }
 
   var empty = Draft()
@@ -217,15 +217,15 @@ test "whoever set or unset an entry is an editor of a copy, unless that was rele
 test "a copy passes those editors on, until it's released or removed" {
   var draft = approved_draft()
   var live = draft.release(Release.none_yet())
-  draft.apply(:add_ward("er"), cy, live)  // That gives Cy no hand in any copy.
+  draft.apply(:add_ward("er"), cy, live)
   draft.apply(:put(:ward("er"), table_of("zorvex", 500)), dee, live)
   draft.apply(:copy_ward("er", "picu"), ann, live)
   draft.apply(:remove_ward("er"), ann, live)
   draft.apply(:copy_ward("picu", "er"), ann, live)
-  expect draft.pending["er"].proposal.editors == [ann, dee]
+  expect draft.pending["er"].proposal.editors == [ann, dee, cy]
 
   if each(true, false) {
-    draft.approve_as("picu", [bob, cy])
+    draft.approve_as("picu", [bob, eve])
     live = draft.release(live)
   } else {
     draft.apply(:remove_ward("picu"), ann, live)
@@ -236,14 +236,27 @@ test "a copy passes those editors on, until it's released or removed" {
   expect draft.pending["hdu"].proposal.editors == [ann]
 }
 
+test "a replaced edit makes no editor once it has been released, in any ward" {
+  var draft = approved_draft()
+  var live = draft.release(Release.none_yet())
+  draft.apply(:put(:common, table_of("zorvex", 500)), dee, live)
+  draft.apply(:put(:common, table_of("zorvex", 6)), ann, live)
+  draft.approve_as("icu", [bob, cy])
+  live = draft.release(live)
+  if each(false, true) { draft.apply(:put(:common, table_of("zorvex", 7)), ann, live) }
+  draft.apply(:unset(:ward("nicu"), "zorvex"), ann, live)
+  draft.apply(:add_ward("er"), ann, live)
+  for _, change in draft.pending { expect change.proposal.editors == [ann] }
+}
+
 test "the author of an unnumbered entry is an editor of a copy, unless its values are live" {
   var draft = approved_draft()
   live = if each(true, false) { draft.release(Release.none_yet()) } else { Release.none_yet() }
-  draft.layers.apply(:put(:ward("nicu"), table_of("ambrel", 9)), dee, 0)
+  draft.layers.apply(:put(:ward("nicu"), table_of("ambrel", 9)), dee, 0, live)
   draft.apply(:copy_ward("nicu", "picu"), ann, live)
   expect draft.pending["picu"].proposal.editors == [ann, dee]
 
-  draft.layers.apply(:put(:ward("icu"), table_of("zorvex", 5)), dee, 0)
+  draft.layers.apply(:put(:ward("icu"), table_of("zorvex", 5)), dee, 0, live)
   draft.apply(:copy_ward("icu", "hdu"), ann, live)
   expect draft.pending["hdu"].proposal.editors.has(dee) == not live.wards.has("icu")
 }

@@ -85,7 +85,7 @@ pub proof fn edit_hides_nothing(
   edit_number: Size,
   live: Release,
 ) {
-  require now.is_edit_of(was, action, editor, edit_number)
+  require now.is_edit_of(was, action, editor, edit_number, live)
   require every ward, _ in now.wards { edit_number > live.edit_number_of(ward) }
   claim every ward: Name, drug: Name {
     is_changed = now.common.get(drug)?.limits != was.common.get(drug)?.limits

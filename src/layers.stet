@@ -1,8 +1,9 @@
 // The shared entries and each ward's overrides, and the edits that can be made to them.
 import ./changes { Person }
 import ./limits { Name }
+import ./releases { Release }
 import ./sheets { Table }
-import ./tables { Entry, Layer }
+import ./tables { Entry, Layer, Revision }
 
 pub data Layers { common: Layer = Map(), wards: Map<Name, Layer> = Map() }
 
@@ -41,9 +42,70 @@ pub fn Layers.inherits(self, ward: Name, drug: Name) -> Bool {
   @wards.get(ward) is some(overrides) and overrides.get(drug)?.limits is none
 }
 
-pub spec fn Layers.entry(self, scope: Scope, drug: Name) -> Entry? {
+pub fn Layers.entry(self, scope: Scope, drug: Name) -> read Entry? {
   :ward(ward) = scope else return @common.get(drug)
-  if @wards.get(ward) is some(overrides) { overrides.get(drug) } else { none }
+  (try @wards.get(ward)).get(drug)
+}
+
+// Returns the edits of an entry that haven't been released, even those whose values were replaced.
+pub fn Layers.unreleased(self, scope: Scope, drug: Name, live: Release) -> List<Revision> {
+  // No edit of a shared entry passes for released while the entry is newer than every live table.
+  claim if scope is :common and @common.get(drug) is some(entry) {
+    if every ward, _ in live.wards { entry.edit_number > live.edit_number_of(ward) } {
+      every revision in entry.revisions() { result.has(revision) }
+    }
+  }
+
+  // Nor does an edit of a ward's own, unless that ward has a later table live, with its values.
+  claim if scope is :ward(ward) and @entry(scope, drug) is some(entry) {
+    every revision in entry.revisions() {
+      if not live.wards.has(ward)
+          or revision.edit_number > live.edit_number_of(ward)
+          or (entry.limits is not none and entry.limits != live.limits_of(ward, drug)) {
+        result.has(revision)
+      }
+    }
+  }
+
+  entry = @entry(scope, drug) else return []
+  entry.revisions().filter(revision => not @is_released(scope, drug, entry, revision, live))
+}
+
+// The values are compared too, since an unnumbered entry counts as older than every release.
+fn Layers.is_released(
+  self,
+  scope: Scope,
+  drug: Name,
+  entry: Entry,
+  revision: Revision,
+  live: Release,
+) -> Bool {
+  :ward(ward) = scope else return @is_live_as_shared(drug, entry, live)
+  live.wards.has(ward)
+    and revision.edit_number <= live.edit_number_of(ward)
+    and (entry.limits is none or entry.limits == live.limits_of(ward, drug))
+}
+
+// Returns whether this very shared entry is live in some ward. One that has ever overridden the
+// drug doesn't count, since its reviewers may have approved the values as that ward's own.
+fn Layers.is_live_as_shared(self, drug: Name, entry: Entry, live: Release) -> Bool {
+  @wards.any((ward, overrides) => {
+    live.wards.has(ward)
+      and not overrides.has(drug)
+      and entry.edit_number <= live.edit_number_of(ward)
+      and entry.limits == live.limits_of(ward, drug)
+  })
+}
+
+// Returns the edits that an entry has to remember when this person sets or unsets it.
+fn Layers.replaced_by(
+  self,
+  author: Person,
+  scope: Scope,
+  drug: Name,
+  live: Release,
+) -> List<Revision> {
+  @unreleased(scope, drug, live).filter(revision => revision.author != author)
 }
 
 // Whether the ward or the entry that an edit names is there, or for a new ward, isn't yet.
@@ -64,6 +126,7 @@ pub spec fn Layers.is_edit_of(
   action: Edit,
   author: Person,
   edit_number: Size,
+  live: Release,
 ) -> Bool {
   has_right_wards = every ward: Name {
     @wards.has(ward) == match action {
@@ -75,6 +138,7 @@ pub spec fn Layers.is_edit_of(
 
   has_right_wards and every scope: Scope, drug: Name {
     before = was.entry(scope, drug)
+    replaced = was.replaced_by(author, scope, drug, live)
     @entry(scope, drug) == match action {
       :copy_ward(from, new)
         if scope == :ward(new) and was.entry(:ward(from), drug)?.limits is some(limits) => Entry {
@@ -88,21 +152,23 @@ pub spec fn Layers.is_edit_of(
           limits: rows.get(drug),
           author,
           edit_number,
+          replaced,
         }
       :unset(place, name) if place == scope and name == drug => Entry {
         limits: none,
         author,
         edit_number,
+        replaced,
       }
       else => before
     }
   }
 }
 
-pub fn Layers.apply(edit self, action: Edit, editor: Person, edit_number: Size) {
+pub fn Layers.apply(edit self, action: Edit, editor: Person, edit_number: Size, live: Release) {
   // An edit writes just what was asked, or else nothing.
   claim succeeds == (old self).allows(action)
-  claim if succeeds { @is_edit_of(old self, action, editor, edit_number) }
+  claim if succeeds { @is_edit_of(old self, action, editor, edit_number, live) }
   claim if fails { self == old self }
 
   match action {
@@ -113,17 +179,84 @@ pub fn Layers.apply(edit self, action: Edit, editor: Person, edit_number: Size) 
     :copy_ward(from, new) => {
       original = @wards.get(from) else fail BadEdit.no_such_ward(from)
       if @wards.has(new) { fail BadEdit.ward_exists(new) }
-      var overrides: Layer = Map()
-      put(edit overrides, tables.effective(Map(), original), editor, edit_number)
-      @wards[new] = overrides
+      rows = tables.effective(Map(), original)
+      @wards[new] = @entries_for(:ward(new), rows, editor, edit_number, live)
     }
     :remove_ward(ward) => _ = @wards.swap_remove(ward) else fail BadEdit.no_such_ward(ward)
-    :put(scope, rows) =>
-      @edit_layer(scope, (edit layer) => put(edit layer, rows, editor, edit_number))
-    :unset(scope, drug) => @edit_layer(scope, (edit layer) => {
-      if layer.get(drug)?.limits is none { fail BadEdit.no_such_entry(drug) }
-      layer[drug] = Entry { limits: none, author: editor, edit_number }
-    })
+    :put(scope, rows) => {
+      entries = @entries_for(scope, rows, editor, edit_number, live)
+      @edit_layer(scope, (edit layer) => put(edit layer, entries))
+    }
+    :unset(scope, drug) => {
+      replaced = @replaced_by(editor, scope, drug, live)
+      @edit_layer(scope, (edit layer) => {
+        if layer.get(drug)?.limits is none { fail BadEdit.no_such_entry(drug) }
+        layer[drug] = Entry { limits: none, author: editor, edit_number, replaced }
+      })
+    }
+  }
+}
+
+// Such an edit can only be unreleased if it's from a version that didn't number them.
+spec fn is_older_than_live(revision: Revision, scope: Scope, live: Release) -> Bool {
+  scope is :ward(ward)
+    and live.wards.has(ward)
+    and revision.edit_number <= live.edit_number_of(ward)
+}
+
+// No edit frees anyone from their unreleased edit of an entry, unless it removes that entry's ward.
+// `Draft.apply` makes such an edit, and only a draft that fits the live release is loaded.
+pub proof fn edit_forgets_nobody(
+  was: Layers,
+  now: Layers,
+  action: Edit,
+  editor: Person,
+  edit_number: Size,
+  live: Release,
+  scope: Scope,
+  drug: Name,
+) {
+  require was.allows(action) and now.is_edit_of(was, action, editor, edit_number, live)
+  require every ward, _ in live.wards { was.wards.has(ward) and now.wards.has(ward) }
+  require every ward, _ in live.wards { edit_number > live.edit_number_of(ward) }
+  require not (scope is :ward(ward) and action == :remove_ward(ward))
+  claim if was.unreleased(scope, drug, live) returns before
+      and now.unreleased(scope, drug, live) returns after
+      and was.replaced_by(editor, scope, drug, live) returns _ {
+    every earlier in before {
+      is_older_than_live(earlier, scope, live)
+        or any revision in after { revision.author == earlier.author }
+    }
+  }
+
+  entry = was.entry(scope, drug) else return
+  if was.unreleased(scope, drug, live) returns before
+      and now.unreleased(scope, drug, live) returns after
+      and was.replaced_by(editor, scope, drug, live) returns replaced {
+    if now.entry(scope, drug) == entry {
+      if scope is :common and now.is_live_as_shared(drug, entry, live) {
+        prove every ward, _ in live.wards {
+          if was.entry(:ward(ward), drug) is not none { now.entry(:ward(ward), drug) is not none }
+        }
+
+        prove was.is_live_as_shared(drug, entry, live)
+      }
+
+      prove every earlier in before {
+        entry.revisions().has(earlier) and not now.is_released(scope, drug, entry, earlier, live)
+      }
+
+      prove every earlier in before { after.has(earlier) }
+    } else {
+      prove now.entry(scope, drug) is some(revised)
+        and revised.replaced == replaced
+        and revised.author == editor
+        and revised.edit_number == edit_number
+      prove after.has(Revision { author: editor, edit_number })
+      prove every earlier in replaced {
+        is_older_than_live(earlier, scope, live) or after.has(earlier)
+      }
+    }
   }
 }
 
@@ -135,9 +268,10 @@ pub proof fn copy_matches_original(
   new: Name,
   editor: Person,
   edit_number: Size,
+  live: Release,
 ) {
   require was.allows(:copy_ward(from, new))
-  require now.is_edit_of(was, :copy_ward(from, new), editor, edit_number)
+  require now.is_edit_of(was, :copy_ward(from, new), editor, edit_number, live)
   claim now.wards.has(from) and now.wards.has(new)
   claim now.table_of(new) == now.table_of(from)
   claim tables.effective(Map(), now.wards[new]) == tables.effective(Map(), now.wards[from])
@@ -157,19 +291,45 @@ fn Layers.edit_layer(edit self, scope: Scope, change: fn(edit Layer) fails BadEd
   }
 }
 
-// An entry whose values stay the same keeps its author. Otherwise a colleague who only imported
-// them again would free that author to approve them.
-fn put(edit layer: Layer, rows: Table, author: Person, edit_number: Size) {
-  claim every name: Name {
-    layer.get(name)
-      == if rows.has(name) and rows.get(name) != (old layer).get(name)?.limits {
-        Entry { limits: rows.get(name), author, edit_number }
+// Returns the entries that these rows change. One whose values stay the same is left out, so that a
+// colleague who only imports them again doesn't become its author.
+fn Layers.entries_for(
+  self,
+  scope: Scope,
+  rows: Table,
+  author: Person,
+  edit_number: Size,
+  live: Release,
+) -> Layer {
+  claim every drug: Name {
+    result.get(drug)
+      == if rows.has(drug) and rows.get(drug) != @entry(scope, drug)?.limits {
+        Entry {
+          limits: rows.get(drug),
+          author,
+          edit_number,
+          replaced: @replaced_by(author, scope, drug, live),
+        }
       } else {
-        (old layer).get(name)
+        none
       }
   }
 
+  var entries: Layer = Map()
   for drug, limits in rows {
-    if layer.get(drug)?.limits != limits { layer[drug] = Entry { limits, author, edit_number } }
+    if @entry(scope, drug)?.limits != limits {
+      replaced = @replaced_by(author, scope, drug, live)
+      entries[drug] = Entry { limits, author, edit_number, replaced }
+    }
   }
+
+  entries
+}
+
+fn put(edit layer: Layer, entries: Layer) {
+  claim every drug: Name {
+    layer.get(drug) == (entries.get(drug) else (old layer).get(drug))
+  }
+
+  for drug, entry in entries { layer[drug] = entry }
 }

@@ -4,7 +4,7 @@ import ./changes { Person, add_person }
 import ./layers { Layers }
 import ./limits { Name }
 import ./releases { Release }
-import ./tables { Entry, Layer }
+import ./tables { Entry, Layer, Revision }
 
 // Whether each of a ward's differences from its live table would be just the same, whatever stood
 // in place of the entries that this person has set or unset since that table was drafted. If the
@@ -28,7 +28,7 @@ spec fn wrote_after(person: Person, entry: Entry?, edit_number: Int) -> Bool {
   entry is some(found) and found.author.uid == person.uid and found.edit_number > edit_number
 }
 
-// Whether these people include the author of each shared entry that an edit brings into a ward's
+// Whether these people include the authors of each shared entry that an edit brings into a ward's
 // change, and that nobody can have reviewed, since it's newer than every live table.
 pub spec fn has_unreviewed_authors(
   people: [Person],
@@ -42,17 +42,31 @@ pub spec fn has_unreviewed_authors(
         and not was.inherits(ward, drug)
         and not (live.wards.has(ward) and entry.limits == live.limits_of(ward, drug))
         and every other, _ in live.wards { entry.edit_number > live.edit_number_of(other) } {
-      people.has(entry.author)
+      has_authors(people, entry.revisions())
     }
   }
+}
+
+pub spec fn has_authors(people: [Person], revisions: [Revision]) -> Bool {
+  every revision in revisions { people.has(revision.author) }
+}
+
+pub fn add_authors(edit people: List<Person>, revisions: [Revision]) {
+  claim (old people).is_prefix_of(people)
+  claim has_authors(people, revisions)
+
+  for revision in revisions { add_person(edit people, revision.author) }
 }
 
 // Returns the authors of the entries that are behind a ward's change after an edit.
 pub fn after_edit(was: Layers, now: Layers, ward: Name, live: Release) -> List<Person> {
   claim has_recent_authors(author => result.has(author), now, ward, live)
   claim has_uncovered_authors(result, was, now, ward, live)
+  claim has_replaced_authors(result, was, now, ward, live)
 
-  recent_authors(now, ward, live) + uncovered_authors(was, now, ward, live)
+  recent_authors(now, ward, live)
+    + uncovered_authors(was, now, ward, live)
+    + replaced_authors(was, now, ward, live)
 }
 
 // Whether everyone is named who last set or unset an entry behind one of the ward's differences,
@@ -119,9 +133,9 @@ pub fn recent_authors(layers: Layers, ward: Name, live: Release) -> List<Person>
   authors
 }
 
-// Whether these people include everyone who set or unset the shared entries that an edit brings
-// into a ward, by adding the ward or removing an override. Entries that have already been reviewed
-// and released are left out. Without that exception, in time nobody could approve a new ward.
+// Whether these people include everyone with an unreleased edit of the shared entries that an edit
+// brings into a ward, by adding the ward or removing an override. If edits that have been reviewed
+// and released counted too, in time nobody could approve a new ward.
 pub spec fn has_uncovered_authors(
   people: [Person],
   was: Layers,
@@ -129,86 +143,84 @@ pub spec fn has_uncovered_authors(
   ward: Name,
   live: Release,
 ) -> Bool {
-  every drug, entry in now.common {
-    if is_uncovered(drug, entry, was, now, ward, live) { people.has(entry.author) }
+  every drug, _ in now.common {
+    if not was.inherits(ward, drug) and is_shared_change(now, ward, drug, live) {
+      has_authors(people, now.unreleased(:common, drug, live))
+    }
   }
 }
 
-spec fn is_uncovered(
-  drug: Name,
-  entry: Entry,
-  was: Layers,
-  now: Layers,
-  ward: Name,
-  live: Release,
-) -> Bool {
-  now.inherits(ward, drug)
-    and not was.inherits(ward, drug)
-    and not (live.wards.has(ward) and entry.limits == live.limits_of(ward, drug))
-    and not is_released(drug, entry, now, live)
-}
-
-// Returns whether this very shared entry is live in some ward. One that has ever overridden the
-// drug doesn't count, since its reviewers may have approved the values as that ward's own.
-fn is_released(drug: Name, entry: Entry, layers: Layers, live: Release) -> Bool {
-  layers.wards.any((ward, overrides) => {
-    live.wards.has(ward)
-      and not overrides.has(drug)
-      and entry.edit_number <= live.edit_number_of(ward)
-      and entry.limits == live.limits_of(ward, drug)
-  })
+// Returns whether a ward inherits a drug's entry, and doesn't have it live.
+fn is_shared_change(layers: Layers, ward: Name, drug: Name, live: Release) -> Bool {
+  layers.inherits(ward, drug)
+    and not (live.wards.has(ward) and layers.common.get(drug)?.limits == live.limits_of(ward, drug))
 }
 
 fn uncovered_authors(was: Layers, now: Layers, ward: Name, live: Release) -> List<Person> {
   claim has_uncovered_authors(result, was, now, ward, live)
 
   var authors = List<Person>()
-  for drug, entry in now.common {
-    invariant every name, done in now.common {
-      if not _rest.has(name) and is_uncovered(name, done, was, now, ward, live) {
-        authors.has(done.author)
-      }
+  for drug, _ in now.common {
+    if not was.inherits(ward, drug) and is_shared_change(now, ward, drug, live) {
+      add_authors(edit authors, now.unreleased(:common, drug, live))
     }
-
-    if was.inherits(ward, drug) or not now.inherits(ward, drug) { continue }
-    if live.wards.has(ward) and entry.limits == live.limits_of(ward, drug) { continue }
-    if is_released(drug, entry, now, live) { continue }
-    add_person(edit authors, entry.author)
   }
 
   authors
 }
 
-// Whether these people include the author of each of a ward's own entries whose values aren't live
-// there, or that was set or unset since its live table was drafted, or ever if it has none.
+// Whether these people include everyone whose unreleased edit a new shared edit has replaced, if
+// theirs is newer than the ward's live table too.
+pub spec fn has_replaced_authors(
+  people: [Person],
+  was: Layers,
+  now: Layers,
+  ward: Name,
+  live: Release,
+) -> Bool {
+  every drug, entry in now.common {
+    if was.common.get(drug) != entry and is_shared_change(now, ward, drug, live) {
+      every revision in entry.replaced {
+        if revision.edit_number > live.edit_number_of(ward) { people.has(revision.author) }
+      }
+    }
+  }
+}
+
+fn replaced_authors(was: Layers, now: Layers, ward: Name, live: Release) -> List<Person> {
+  claim has_replaced_authors(result, was, now, ward, live)
+
+  var authors = List<Person>()
+  drafted = live.edit_number_of(ward)
+  for drug, entry in now.common {
+    if entry.replaced.is_empty() or was.common.get(drug) == entry { continue }
+    if is_shared_change(now, ward, drug, live) {
+      add_authors(edit authors, entry.replaced.filter(revision => revision.edit_number > drafted))
+    }
+  }
+
+  authors
+}
+
+// Whether these people include everyone with an unreleased edit of one of a ward's own entries.
 pub spec fn has_unreleased_authors(
   people: [Person],
   layers: Layers,
   ward: Name,
   live: Release,
 ) -> Bool {
-  overrides = layers.wards.get(ward) else return true
-  every drug, entry in overrides {
-    if (entry.limits is not none and entry.limits != live.limits_of(ward, drug))
-        or entry.edit_number > live.edit_number_of(ward)
-        or not live.wards.has(ward) {
-      people.has(entry.author)
-    }
+  every drug: Name {
+    has_authors(people, layers.unreleased(:ward(ward), drug, live))
   }
 }
 
-// Returns everyone who has set or unset one of a ward's own entries, unless that has been released.
 pub fn unreleased_authors(layers: Layers, ward: Name, live: Release) -> List<Person> {
   claim has_unreleased_authors(result, layers, ward, live)
 
   var authors = List<Person>()
   overrides = layers.wards.get(ward) else return authors
-  for drug, entry in overrides {
-    // The values are compared too, since an unnumbered entry counts as older than every release.
-    is_live = live.wards.has(ward)
-      and entry.edit_number <= live.edit_number_of(ward)
-      and (entry.limits is none or entry.limits == live.limits_of(ward, drug))
-    if not is_live { add_person(edit authors, entry.author) }
+  for drug, _ in overrides {
+    add_authors(edit authors, layers.unreleased(:ward(ward), drug, live))
   }
 
   authors

@@ -7,6 +7,7 @@ pub const ann = Person { uid: 1001, name: "ann" }
 pub const bob = Person { uid: 1002, name: "bob" }
 pub const cy = Person { uid: 1003, name: "cy" }
 pub const dee = Person { uid: 1004, name: "dee" }
+pub const eve = Person { uid: 1005, name: "eve" }
 
 pub const noon = Moment.from_seconds(1_800_014_400)
 

@@ -5,7 +5,19 @@ import ./sheets { Table }
 
 // An entry that's unset stays behind with no limits, since whoever removed it had a hand in the
 // table too. One that was saved before entries were numbered counts as older than every release.
-pub data Entry { limits: Limits?, author: Person, edit_number: Size = 0 }
+pub data Entry {
+  limits: Limits?,
+  author: Person,
+  edit_number: Size = 0,
+  replaced: List<Revision> = [],  // other people's edits, which were unreleased when this was made
+}
+
+// Someone's latest edit of an entry.
+pub data Revision { author: Person, edit_number: Size }
+
+pub fn Entry.revisions(self) -> List<Revision> {
+  @replaced + [Revision { author: @author, edit_number: @edit_number }]
+}
 
 // The shared entries, or one ward's overrides, by drug.
 pub type Layer = Map<Name, Entry>
