@@ -888,7 +888,7 @@ test "wards are approved together, and then released and voided one by one" with
     expect run_command("{cy} approve-all {code} er icu nicu") == problem(1, stale_code)
     expect ok("review-all") == """
       er: needs 2 more approvals (edited by ann)
-      icu: needs 2 more approvals (edited by ann)
+      icu: needs 2 more approvals (edited by ann, eve)
       nicu: needs 2 more approvals (edited by ann, dee)
       First table: nicu
 
@@ -923,7 +923,7 @@ test "wards are approved together, and then released and voided one by one" with
 
       """
     expect ok("review-all icu") == """
-      icu: needs 2 more approvals (edited by ann)
+      icu: needs 2 more approvals (edited by ann, eve)
 
       changed zorvex in icu (shared, wider)
         unit      mg/h
@@ -1271,6 +1271,50 @@ test "an edit from an earlier version is remembered once it's replaced" with sce
     expect ok("{eve} add-ward picu") == "Saved.\npicu: changed\n"
     code = "09dd7dfb6ddffe30827eaa0040faa06801b8393c36273c4bc87a7797c144417c"
     expect_refusal("SUDO_UID=61004 SUDO_USER=dee approve picu {code}", editor_refusal)
+  })
+}
+
+// The program wrote this draft before a kept-out line made an editor. nicu is approved, with Dee's
+// override of zorvex, which has the shared values.
+const override_draft: [u8] = embed "samples/override-draft.json"
+
+test "nobody signs off their own override of a tightening, however old it is" with scenarios {
+  with_empty_store(() => {
+    write_file("store/draft.json", override_draft)
+    editor = "SUDO_UID=61001 SUDO_USER=ann"
+    expect ok("{editor} release")
+      == "Release 1 is live.\nnicu: published (edited by ann, dee; approved by bob, cy)\n"
+    expect ok("{editor} import shared", "{header}ambrel,mL/h,0,5,50,100\nzorvex,mg/h,1,2,4,5\n")
+      == "Saved.\nnicu: changed\n"
+    approval = "approve nicu 4a83ba169db2d01f0dfd8fdd1ef659dfb79f9fe87e19191d4b49001c24611ce7"
+    expect_refusal("SUDO_UID=61004 SUDO_USER=dee {approval}", editor_refusal)
+    expect ok("SUDO_UID=61002 SUDO_USER=bob {approval}")
+      == "nicu: needs 1 more approval (edited by ann, dee; approved by bob)\n"
+    expect_refusal("SUDO_UID=61022 SUDO_USER=bob {approval}", "you've already approved this change")
+  })
+}
+
+test "nor does a colleague's edit of that override free its author" with scenarios {
+  with_nicu_live(() => {
+    _ = ok("{dee} set nicu zorvex mg/h 1 2 8 10")
+    _ = ok("{ann} set shared zorvex mg/h 1 2 4 5")
+    _ = ok("{eve} set nicu zorvex mg/h 1 3 8 10")
+    expect_refusal("{dee} {approval_of("nicu")}", editor_refusal)
+  })
+}
+
+test "a line that appears while the table stays the same voids and blocks nothing" with scenarios {
+  with_nicu_live(() => {
+    _ = ok("{dee} set nicu zorvex mg/h 1 2 8 10")
+    _ = ok("{ann} set shared ambrel mL/h 0 5 50 100")
+    approval = approval_of("nicu")
+    (before, after) = each((dee, bob), (bob, dee))
+    _ = ok("{before} {approval}")
+    expect ok("{ann} set shared zorvex mg/h 1 2 4 5") == "Saved.\nNot affected: nicu\n"
+    _ = ok("{after} {approval}")
+    released = ok("{ann} release")
+    expect released.contains("nicu: published (edited by ann; ")
+    expect released.ends_with(kept_out_by_dee(["zorvex"]))
   })
 }
 
