@@ -1,10 +1,11 @@
 // Looks for the harm of an override: a ward's pumps allowing more than a shared change does, while
-// nobody is told. It knows nothing of edit numbers, and reads only what's printed.
+// nobody is told, or only its author and one other. It knows nothing of edit numbers, and reads
+// only what's printed.
 import ./layers { Scope }
 import ./reports
-import ./samples { ann, bob, cy, noon, table_of }
+import ./samples { ann, bob, cy, dee, noon, table_of }
 
-const line = "nicu: own zorvex (set by ann) overrides a shared change\n"
+const line = "nicu: own zorvex (set by dee) overrides a shared change\n"
 
 data History {
   draft: Draft,
@@ -36,7 +37,8 @@ fn History.play(edit self, move: Move) -> Bool {
         :put(scope, table_of(drug, value))
       }
 
-      @draft.apply(action, ann, @live) catch _ { return false }
+      editor = if scope is :ward(_) and drug == "zorvex" { dee } else { ann }
+      @draft.apply(action, editor, @live) catch _ { return false }
       if @shared_max() != before.shared_max() {
         @is_news = true
         @was_told = false
@@ -49,11 +51,18 @@ fn History.play(edit self, move: Move) -> Bool {
       if change.has_enough_approvals() { return false }
       review = reports.review(change, Map(), Map(), by_ward(@draft.layers, "nicu", @live))
       @was_told = review.contains(line) or not @allows_more()
-      for person in [bob, cy] { @draft.approve("nicu", person, change.proposal.code(), noon) }
+      code = change.proposal.code()
+      @draft.approve("nicu", bob, code, noon)
+      @draft.approve("nicu", dee, code, noon) catch _ { @draft.approve("nicu", cy, code, noon) }
     }
     :release => {
+      was_listed = reports.status(@draft, @live).ends_with(line)
       @live = @draft.next_release(@live) else return false
       @draft.reconcile(@live)
+      if was_listed and not reports.status(@draft, @live).ends_with(line) {
+        expect reports.evidence(@live).ends_with("approved by bob, cy)\n")
+      }
+
       if @was_told { @is_news = false }
     }
   }
@@ -79,7 +88,7 @@ fn explore(history: History, moves: [Move], depth: Int) -> Int {
   warnings
 }
 
-test "no six steps let a ward allow more than a shared change does, unseen" {
+test "no six steps let a ward allow more than a shared change does, unseen or on its author's word" {
   set_time_limit(120s)
   var history = History { draft: Draft(), live: Release.none_yet() }
   history.draft.apply(:add_ward("nicu"), ann, history.live)

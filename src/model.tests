@@ -127,6 +127,11 @@ fn Model.finish_edit(edit self, who: Int, before: Model) -> Bool {
       @wards[ward].changed_at = @time
       @wards[ward].approvers = Set()
       @wards[ward].editors.add(who)
+      for drug in 0..2 {
+        if @kept_out_line(ward, drug) is none { continue }
+        @wards[ward].editors.add(@wards[ward].own[drug].author)
+        for (author, _) in @unreleased(ward, drug) { @wards[ward].editors.add(author) }
+      }
     }
 
     authors = @authors(ward, 0, before) + @authors(ward, 1, before)
