@@ -7,7 +7,8 @@
 
 ## Rules that must always hold
 1. No changed table goes live unless two different people, neither of them its editor, approved its
-   exact values. Nobody approves a change that their own unreleased edit made.
+   exact values. Nobody approves a change that their own unreleased edit made, or that clears a
+   kept-out line naming them.
 2. Warning limits lie within hard limits.
 3. A ward's table is the shared entries, with the ward's own in place of those that it overrides.
 4. A reviewer is shown every difference from the live table, and approves only what was shown.
@@ -41,6 +42,8 @@
     If it comes in by being edited again, this covers the edits since the live table was drafted
   - for a copy's first table, everyone with an unreleased edit of the original ward's own entries,
     and every editor of the change that the original had waiting
+  - whenever an edit changes the ward's table, everyone whom its kept-out lines then name, however
+    old the override, and anyone else with an unreleased edit of those overrides
 - An edit of a shared entry is *released* if some ward that has never overridden the drug has a live
   table that was drafted since, and it stays so once it's replaced. An edit of a ward's own entry is
   released once that ward has such a table. Setting and unsetting are both edits.
@@ -62,7 +65,8 @@
     maximum, hard or warning
 - Each change that's kept out gets a line that names the author of the ward's entry. `status` and
   `release` end with those that remain, by ward and then drug. `review` has its ward's just before
-  "To approve:", or after "same as live". The lines void nothing and block nothing.
+  "To approve:", or after "same as live". A line that appears while the table stays the same voids
+  nothing and blocks nothing, and releasing that table doesn't clear it.
 - A review from before those lines existed counts for rule 8. A table that was approved under one
   keeps its approvals, and releasing it clears its lines.
 - `review-all` covers the named wards, even those that are ready to release, or else every ward that

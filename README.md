@@ -65,8 +65,9 @@ is. If the override allows more than the shared entry now does, `status`, the re
 
     nicu: own zorvex (set by dee) overrides a shared change
 
-The line blocks nothing. It stays until the override is unset or no longer wider, or until a table
-that was drafted since the shared change is released for that ward. NOTES.md has the exact rule.
+The line stays until the override is unset or no longer wider, or until a table that was drafted since
+the shared change is released for that ward. Dee is an editor of any such table, and so is anyone else
+with an unreleased edit of that override. The line blocks nothing else. NOTES.md has the exact rule.
 
 ## Install it
 Give the folder /var/lib/pump-limits, with mode 755, to a service account, and let staff run just

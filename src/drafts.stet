@@ -1,6 +1,7 @@
 // The tables as they're being edited, with a change for each ward whose table isn't the live one.
 import json { Json }
 import ./changes { Approval, Approved, Change, Person, Proposal, add_person }
+import ./kept_out
 import ./layers { BadEdit, Edit, Layers }
 import ./limits { Name }
 import ./makers
@@ -23,7 +24,7 @@ pub Draft is Json {
 pub fn Draft.new() -> Draft { Draft { edit_count: 0, layers: Layers {}, pending: Map() } }
 
 // Whether the ward is in both, with the same limits for every drug.
-spec fn same_table(was: Layers, now: Layers, ward: Name) -> Bool {
+pub spec fn same_table(was: Layers, now: Layers, ward: Name) -> Bool {
   was.wards.get(ward) is some(before) and now.wards.get(ward) is some(after) and every drug: Name {
     tables.limits_for(was.common, before, drug) == tables.limits_for(now.common, after, drug)
   }
@@ -51,6 +52,13 @@ spec fn names_makers(change: Change?, was: Layers, now: Layers, ward: Name, live
     makers.has_recent_authors(author => found.proposal.editors.has(author), now, ward, live)
       and makers.has_uncovered_authors(found.proposal.editors, was, now, ward, live)
       and makers.has_replaced_authors(found.proposal.editors, was, now, ward, live)
+  }
+}
+
+// Whether a ward's change, if it has one, names everyone who's behind what that ward keeps out.
+spec fn names_overriders(change: Change?, entries: Layers, ward: Name, live: Release) -> Bool {
+  if change is some(found) {
+    kept_out.has_authors(found.proposal.editors, entries, ward, live)
   }
 }
 
@@ -88,6 +96,14 @@ pub fn Draft.apply(edit self, action: Edit, editor: Person, live: Release) {
   claim if succeeds {
     every ward, change in @pending {
       makers.has_unreviewed_authors(change.proposal.editors, old @layers, @layers, ward, live)
+    }
+  }
+
+  // Releasing a new table clears its ward's kept-out lines, so nobody behind one may approve it.
+  claim if succeeds {
+    every ward: Name {
+      same_table(old @layers, @layers, ward)
+        or names_overriders(@pending.get(ward), @layers, ward, live)
     }
   }
 
@@ -162,6 +178,10 @@ pub fn Draft.apply(edit self, action: Edit, editor: Person, live: Release) {
       }
     }
 
+    invariant every name: Name {
+      same_table(@layers, edited, name) or names_overriders(pending.get(name), edited, name, live)
+    }
+
     invariant if action is :copy_ward(from, new) and pending.get(new) is some(change) {
       every person in @copied_editors(from, live) { change.proposal.editors.has(person) }
     }
@@ -214,6 +234,10 @@ fn Draft.change_after(
 
   claim if succeeds { keeps_editors(@pending.get(ward), result) }
   claim if succeeds { names_makers(result, @layers, edited, ward, live) }
+  claim if succeeds and not same_table(@layers, edited, ward) {
+    names_overriders(result, edited, ward, live)
+  }
+
   claim if succeeds and result is some(change) {
     every person: Person {
       if copied_editors.has(person) { change.proposal.editors.has(person) }
@@ -234,16 +258,16 @@ fn Draft.change_after(
 
   if live.wards.get(ward) is some(approved) and approved.sheet.rows == now { return none }
   var editors = copy @pending.get(ward)?.proposal.editors else []
-  for index, author in authors {
-    invariant every added in authors[..index] { editors.has(added) }
+  people = authors + [editor] + kept_out.authors(edited, ward, live)
+  for index, person in people {
+    invariant every added in people[..index] { editors.has(added) }
     invariant if @pending.get(ward) is some(was) { was.proposal.editors.is_prefix_of(editors) }
 
-    add_person(edit editors, author)
+    add_person(edit editors, person)
   }
 
-  add_person(edit editors, editor)
   prove every person: Person {
-    if authors.has(person) { editors.has(person) }
+    if people.has(person) { editors.has(person) }
   }
 
   contents = Sheet(now).digest

@@ -1,9 +1,10 @@
 // The shared changes that a ward's own entries keep from reaching it. They need no approval, since
 // the ward's table stays as it is, so they're shown until a later table of that ward is released.
-import ./changes { Person }
+import ./changes { Person, add_person }
 import ./drafts { Draft }
 import ./layers { Edit, Layers }
 import ./limits { Name }
+import ./makers
 import ./releases { Release }
 
 // `author` set the ward's own entry.
@@ -75,6 +76,35 @@ pub spec fn lists_all(listed: [KeptOut], layers: Layers, ward: Name, live: Relea
   }
 }
 
+// Whether these people include everyone whom a ward's lines name, and anyone else with an
+// unreleased edit of those entries.
+pub spec fn has_authors(people: [Person], layers: Layers, ward: Name, live: Release) -> Bool {
+  every drug: Name {
+    if is_kept_out(layers, ward, drug, live) {
+      people.has(layers.wards[ward][drug].author)
+        and makers.has_authors(people, layers.unreleased(:ward(ward), drug, live))
+    }
+  }
+}
+
+pub fn authors(layers: Layers, ward: Name, live: Release) -> List<Person> {
+  claim has_authors(result, layers, ward, live)
+
+  var people = List<Person>()
+  listed = by_ward(layers, ward, live)
+  for index, own in listed {
+    invariant every done in listed[..index] {
+      people.has(done.author)
+        and makers.has_authors(people, layers.unreleased(:ward(ward), done.drug, live))
+    }
+
+    add_person(edit people, own.author)
+    makers.add_authors(edit people, layers.unreleased(:ward(ward), own.drug, live))
+  }
+
+  people
+}
+
 // After an edit, a wider entry is listed if it was before, or if the edit changed the shared one.
 // `Draft.apply` makes such an edit, and a draft is only loaded if its next number is high enough.
 pub proof fn edit_hides_nothing(
@@ -98,6 +128,33 @@ pub proof fn edit_hides_nothing(
     now.entry(:common, drug) == was.entry(:common, drug)
       or now.entry(:common, drug)?.edit_number == edit_number
   }
+}
+
+// An edit that leaves a ward's table as it is adds no editor for its lines, and needn't. Each line
+// either was there with the same author, or is for a shared edit that's newer than the ward's
+// change, whose release therefore won't clear it.
+pub proof fn same_table_adds_only_newer_lines(
+  was: Layers,
+  now: Layers,
+  action: Edit,
+  editor: Person,
+  edit_number: Size,
+  live: Release,
+  ward: Name,
+  drug: Name,
+) {
+  require now.is_edit_of(was, action, editor, edit_number, live)
+  require drafts.same_table(was, now, ward) and is_kept_out(now, ward, drug, live)
+  require was.allows(action)
+  claim now.common[drug].edit_number == edit_number
+    or (is_kept_out(was, ward, drug, live)
+      and now.common[drug] == was.common[drug]
+      and now.wards[ward][drug] == was.wards[ward][drug])
+
+  prove now.entry(:common, drug) == was.entry(:common, drug)
+    or now.entry(:common, drug)?.edit_number == edit_number
+  prove now.entry(:ward(ward), drug) == was.entry(:ward(ward), drug)
+    or now.entry(:common, drug) == was.entry(:common, drug)
 }
 
 // A release only ends a listing by publishing that ward's change, drafted since the shared edit.

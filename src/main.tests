@@ -630,7 +630,8 @@ test "an override that undoes an approved tightening is shown until it's dealt w
       _ = ok("{ann} set nicu ambrel mL/h 0 5 50 100")
       expect ok("review nicu").ends_with("unchanged.\n{line}To approve: {approval_of("nicu")}\n")
       approve_by_two("nicu")
-      expect ok("{ann} release") == "Release 3 is live.\nnicu: published {people}\n"
+      expect ok("{ann} release")
+        == "Release 3 is live.\nnicu: published (edited by ann, dee; approved by bob, cy)\n"
     }
 
     expect not ok("status").contains("overrides")
