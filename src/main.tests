@@ -1319,6 +1319,19 @@ test "a line that appears while the table stays the same voids and blocks nothin
   })
 }
 
+test "an altered name, user ID or time in the live record is damage" with scenarios {
+  with_second_release_ready(() => {
+    path = "store/releases/000001/evidence.json"
+    published = read_file(path) else panic("it was released")
+    (from, to) = each((`"bob"`, `"rob"`), (`"uid": 1002`, `"uid": 1012`), (`"at": "2`, `"at": "3`))
+    write_file(path, published.replace(from, to))
+    for command in ["verify", "status", "{ann} release"] {
+      expect run_command(command)
+        == problem(3, "the store is damaged: release 1: evidence.json was altered")
+    }
+  })
+}
+
 // The real commands, which keep nothing between them but the saved files.
 type Commands {}
 
