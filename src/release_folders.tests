@@ -98,6 +98,36 @@ test "evidence that names no editor is found" {
   expect damage_in(folder).contains("must name an editor")
 }
 
+test "a change to any byte of the evidence is found" {
+  folder = written()
+  published = io.read("r/evidence.json")
+  for at, byte in published {
+    replacements: List<List<u8>> = [[], [byte ^ 1], [byte ^ 0x20], [byte, byte]]
+    for replacement in replacements {
+      Fs.files["r/evidence.json"] = published[..at] + replacement + published[at + 1..]
+      expect damage_in(folder) != "none"
+    }
+  }
+}
+
+test "so is any value that's been blanked, and any line that's lost" {
+  folder = written()
+  published = io.read_text("r/evidence.json")
+  for line in published.lines() {
+    var damaged: List<Text> = [published.replace("{line}\n", "")]
+    if line.trim_suffix(",").cut(':') is (name, some(value)) {
+      for blank in ["null", `""`, "0"] {
+        damaged.push(published.replace("{name}:{value}", "{name}: {blank}"))
+      }
+    }
+
+    for text in damaged {
+      Fs.files["r/evidence.json"] = copy text.bytes
+      expect damage_in(folder) != "none"
+    }
+  }
+}
+
 test "a missing file is found" {
   folder = written()
   folder.remove(each("icu.csv", "evidence.json"))
