@@ -26,6 +26,7 @@
     without `--overrides`.
 14. A copy leaves every other ward's table, approvals and code as they were.
 15. After a kill, a copy is there with all of its entries, or isn't there at all.
+16. `verify` passes a release that this version made only with its record as published.
 
 ## Other rules
 - A person is a Linux account, as reported by sudo, and the store belongs to a service account.
@@ -115,6 +116,7 @@
 - Anyone else may release, even an editor. With nothing approved, `release` succeeds and does nothing.
 - Old releases are kept. Going back to an old table is an edit, which needs approval like any other,
   and a `live` link that was moved back by hand counts as damage.
+- Once a release's evidence.json has a checksum, any change to its bytes is damage, even to its spacing.
 - A damaged store is never repaired or overwritten. Commands refuse it until it's restored.
 - A store is refused if anyone but its owner and root may write its folder, the draft, `releases` or
   the live release. The message names the first such path. Older releases aren't checked.

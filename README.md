@@ -77,8 +77,13 @@ this program as that account:
 
 Staff then write `sudo -u pump-limits pump-limits approve …`. sudo tells the program who they are,
 and they can't write the files themselves. Don't give them `SETENV`. Commands that only read need no
-sudo, and never wait or make anyone wait. Root and the service account are trusted: the evidence is
-hashed, but it isn't signed.
+sudo, and never wait or make anyone wait. Root and the service account are trusted.
+
+evidence.json ends with a checksum, which is what `head -n -2 evidence.json | sha256sum` prints. Any
+altered value in the live one is damage, and is refused with exit 3 like an altered table. That doesn't
+cover deliberate forgery, since whoever can write the file can also replace or remove the checksum.
+Nor does it cover releases from earlier versions, which have none: the next release copies their
+record as it finds it.
 
 The same user ID or the same name means the same person, so it's safe to rename an account or to make
 it again. Someone who changes both can't be recognized.

@@ -1332,6 +1332,26 @@ test "an altered name, user ID or time in the live record is damage" with scenar
   })
 }
 
+// The program published this evidence from that draft, before evidence had a checksum.
+const unsealed_evidence: [u8] = embed "samples/unsealed-evidence.json"
+
+test "a release with no checksum stays valid, and the next one has one" with scenarios {
+  with_empty_store(() => {
+    write_file("store/draft.json", override_draft)
+    _ = ok("{ann} release")
+    verified = ok("verify")
+    write_file("store/releases/000001/evidence.json", unsealed_evidence)
+    expect ok("verify") == verified
+
+    _ = ok("{ann} add-ward er")
+    approve_by_two("er")
+    _ = ok("{ann} release")
+    path = "store/releases/000002/evidence.json"
+    write_file(path, (read_file(path) else panic("it was released")).replace("61002", "61012"))
+    expect run_command("verify").exit_code == 3
+  })
+}
+
 // The real commands, which keep nothing between them but the saved files.
 type Commands {}
 

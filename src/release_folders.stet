@@ -4,12 +4,31 @@ import json { Json }
 import ./changes { Approved, Change, Person }
 import ./problems
 import ./releases { Release }
-import ./sheets { Sheet }
+import ./sheets { Digest, Sheet }
 
 const evidence_file = "evidence.json"
 
-data Evidence { release: Size, released_by: Person, released_at: Moment, wards: List<Change> }
-Evidence is Json { is_saved = true }
+data Evidence {
+  release: Size,
+  released_by: Person,
+  released_at: Moment,
+  wards: List<Change>,
+  checksum: Digest?,  // of all the lines above it, or none in a release by an earlier version
+}
+
+Evidence is Json {
+  is_saved = true
+  null_is_none = false
+}
+
+const checksum_label = `  "checksum": `
+
+// Ends the lines of an evidence file with their checksum.
+fn sealed(lines: Str) -> Text { "{lines}{checksum_label}\"{sheets.digest_of(lines)}\"\n}\n" }
+
+fn is_sealed(saved: [u8]) -> Bool {
+  saved.utf8() is some(text) and text == sealed(text.cut_text(checksum_label).0)
+}
 
 // Fills an empty folder. Nothing is durable until the caller syncs it.
 pub fn write(folder: io.Folder, release: Release, person: Person, now: Moment) {
@@ -26,8 +45,16 @@ pub fn write(folder: io.Folder, release: Release, person: Person, now: Moment) {
     wards.push(release.wards[ward].change)
   }
 
-  evidence = Evidence { release: release.number, released_by: person, released_at: now, wards }
-  write_file(folder, evidence_file, "{json.pretty(json.encode(evidence))}\n")
+  evidence = Evidence {
+    release: release.number,
+    released_by: person,
+    released_at: now,
+    wards,
+    checksum: none,
+  }
+
+  fields = json.pretty(json.encode(evidence))
+  write_file(folder, evidence_file, sealed("{fields.trim_suffix("\n}")},\n"))
 }
 
 fn write_file(folder: io.Folder, name: Str, text: Str) {
@@ -42,7 +69,7 @@ spec fn was_read(name: [u8], text: [u8]) -> Bool {
 }
 
 // Fails unless the folder has just the tables that its evidence lists, byte for byte as they were
-// approved.
+// approved, and that evidence matches any checksum that it has.
 pub fn load(folder: io.Folder, number: Size) -> Release {
   // Each ward's file was read, and held just the text whose hash was approved.
   claim if succeeds {
@@ -51,7 +78,8 @@ pub fn load(folder: io.Folder, number: Size) -> Release {
 
   claim if succeeds { result.number == number }
 
-  evidence = json.decode_saved<Evidence>(folder.read(evidence_file)) catch json.Error(e) {
+  saved = folder.read(evidence_file)
+  evidence = json.decode_saved<Evidence>(saved) catch json.Error(e) {
     fail damage(number, "{evidence_file}: {e}")
   }
 
@@ -69,6 +97,10 @@ pub fn load(folder: io.Folder, number: Size) -> Release {
   for name in folder.list_names() {
     is_listed = name.strip_suffix(".csv") is some(ward) and release.wards.has(ward)
     if not is_listed and name != evidence_file { fail damage(number, "{name} has no evidence") }
+  }
+
+  if evidence.checksum is not none and not is_sealed(saved) {
+    fail damage(number, "{evidence_file} was altered")
   }
 
   release

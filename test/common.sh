@@ -20,11 +20,13 @@ approve_by_two() {
 # Prints the command that approves these wards, or all that need an approval.
 approval_of_all() { "$PROGRAM" review-all "$@" | sed -n 's/^To approve: //p'; }
 
-# Checks the live tables against their evidence with other people's tools.
+# Checks the live tables, and the evidence itself, against its hashes with other people's tools.
 check_hashes() {
   sed -n 's/.*"ward": "\(.*\)".*/\1.csv/p; s/.*"contents": "\(.*\)".*/\1/p' store/live/evidence.json \
     | awk '/\.csv$/ { file = $0; next } { print $0 "  " file }' \
     | (cd store/live && sha256sum --check --strict --quiet)
+  checksum=$(head -n -2 store/live/evidence.json | sha256sum | cut -c -64)
+  grep -qx "  \"checksum\": \"$checksum\"" store/live/evidence.json
 }
 
 # Prints a table of so many drugs, each with this hard_max.
