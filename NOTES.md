@@ -18,7 +18,8 @@
 8. A shared change that a ward keeps out stays in `status` until the ward's entry no longer keeps it
    out, or a table whose review showed it is released.
 9. An account that can only read the store can't delay anyone's command.
-10. Commands that run at once lose no edit or approval, and never show a mix of two states.
+10. Commands that run at once never undo each other or show a mix of two states, even if `lock` is
+    removed, and a published release never changes.
 11. `approve-all` approves only changes whose every difference was shown, under that ward's name, by
     the `review-all` that gave its code.
 12. After a kill or a failure, `approve-all` has recorded all of its approvals or none.
@@ -115,7 +116,9 @@
 - Root and the store's owner can't edit, approve or release.
 - Anyone else may release, even an editor. With nothing approved, `release` succeeds and does nothing.
 - Old releases are kept. Going back to an old table is an edit, which needs approval like any other,
-  and a `live` link that was moved back by hand counts as damage.
+  and a `live` link that was moved back by hand counts as damage. The exception is straight after a
+  release that was killed once it was live: until the next edit, approval or release, moving `live`
+  back makes that one count as unfinished.
 - Once a release's evidence.json has a checksum, any change to its bytes is damage, even to its spacing.
 - A damaged store is never repaired or overwritten. Commands refuse it until it's restored.
 - A store is refused if anyone but its owner and root may write its folder, the draft, `releases` or
@@ -125,3 +128,6 @@
   ran, and never reports damage just because an edit or a release is under way.
 - The first edit, approval or release makes the store's `lock` file, which only its owner can open.
   If it's later opened to other accounts, those commands are refused until it's removed.
+- If `lock` is removed while commands run, one that starts writing overtakes any that's under way.
+  That one has either been carried out, or changes nothing, exits with 1 and says to run it again.
+  Two that start together may both do so.

@@ -92,12 +92,14 @@ it again. Someone who changes both can't be recognized.
     releases/000001/      WARD.csv for each ward, and evidence.json: hashes, editors and approvals
     live                  a link to the live release
     lock                  empty, and only the owner can open it: writers take turns by it
+    turn-…/, next         a writer's work in progress; later writers clear up what a kill leaves
 
 Whatever feeds the pumps should follow `live` once, and then read that folder, which never changes.
-Back up and restore the store as a whole, with its owner and modes. It's refused if others may write
-the draft or the live release. A backup may leave out `lock`, which is made again. If others can open
-it, edits, approvals and releases are refused until it's removed. Upgrade while no command is running,
-since versions from before that file took turns by another lock.
+Keep the store on one file system, and back it up and restore it as a whole, with its owner and modes.
+It's refused if others may write the draft or the live release. A backup may leave out `lock`, which is
+made again. If others can open it, edits, approvals and releases are refused until it's removed. That's
+safe at any time: a command that was under way may then fail, changing nothing, and say to run it
+again. Upgrade while no command is running, since earlier versions don't give way like that.
 
 ## What's proved
 The proofs cover the rules' answers, one command at a time, and trust the standard library. They don't

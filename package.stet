@@ -3,4 +3,4 @@ stet 55 sha384:26ddffcae810c9e652173bd82c143449b901fbec22662ef3d37be99e9c436ea6b
 // All that this program may access.
 limits src/main.stet
   may edit $PUMP_LIMITS_STORE, /var/lib/pump-limits
-  only src/store, src/publishing, src/release_folders may use files
+  only src/store, src/turns, src/publishing, src/release_folders may use files

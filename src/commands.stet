@@ -17,7 +17,7 @@ import ./changes
 pub fn apply(path: Path, action: Edit) -> Text {
   editor = caller.identify()
   opened = store.open_to_edit(path)
-  State { draft: was, live } = opened.load()
+  State { draft: was, live } = opened.store.load()
   var draft = copy was
   draft.apply(action, editor, live) catch e { fail problems.refused(explain(e)) }
   opened.save_draft(draft)
@@ -93,7 +93,7 @@ fn no_change(draft: drafts.Draft, ward: Name, verb: Str) -> problems.Problem {
 pub fn approve(path: Path, ward: Name, code: Str) -> Text {
   person = caller.identify()
   opened = store.open_to_edit(path)
-  var draft = opened.load().draft
+  var draft = opened.store.load().draft
   draft.approve(ward, person, code, Clock.now()) catch e {
     fail problems.refused(match e {
       drafts.NothingPending(_) => "{ward} has no change to approve"
@@ -109,7 +109,7 @@ pub fn approve(path: Path, ward: Name, code: Str) -> Text {
 pub fn approve_all(path: Path, named: [Name], code: Str) -> Text {
   person = caller.identify()
   opened = store.open_to_edit(path)
-  var draft = opened.load().draft
+  var draft = opened.store.load().draft
   wards = named.sorted()
   skipped = batches.approve(edit draft, wards, person, code, Clock.now()) catch e {
     fail match e {
@@ -135,7 +135,7 @@ fn explain_refusal(refusal: batches.Refusal) -> Text {
 pub fn release(path: Path) -> Text {
   person = caller.identify()
   opened = store.open_to_edit(path)
-  State { draft, live } = opened.load()
+  State { draft, live } = opened.store.load()
   next = draft.next_release(live)
   if next is some(ready) { opened.publish(ready, person, Clock.now()) }
   reports.released(draft, live, next)

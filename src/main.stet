@@ -11,14 +11,15 @@ import ./limits { Name }
 import ./problems { Problem }
 import ./publishing
 import ./store
+import ./turns
 
 // No command publishes anything but the release that the draft's rules chose.
-claim before publishing.publish(_, release, _, _) {
+claim before publishing.publish(_, _, release, _, _) {
   last drafts.Draft.next_release returned some(next) and identical(next, release)
 }
 
 // Nor does any save a draft without an edit or an approval that those rules accepted.
-claim before store.Store.save_draft(_, _) {
+claim before store.Writer.save_draft(_, _) {
   drafts.Draft.apply returned _ or drafts.Draft.approve returned _
 }
 
@@ -26,9 +27,13 @@ claim never uses files except [
   files.read,
   store.open_to_read,
   store.open_to_edit,
-  store.Store.save_draft,
+  store.Writer.save_draft,
   publishing.publish,
+  turns.end,
 ]
+
+// Every rename is into or out of a writer's own folder, so none can come after it's overtaken.
+claim never uses io.Folder.rename except [turns.Turn.put, turns.Turn.discard]
 
 // Only a command that writes takes a lock, so one that reads neither waits nor makes anyone wait.
 claim never uses FileControl.flock except [store.open_to_edit]

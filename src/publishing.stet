@@ -1,13 +1,15 @@
 // Makes a release live in one step, by renaming a symbolic link.
 //
-// The link `next` is made before the release's folder, and renaming it to `live` is the step that
-// publishes. So a folder is unfinished just when `next` points to it, and no other is ever removed.
+// The link `next` points to a release's folder from before that's in place until `live` does. So a
+// folder that's newer than `live` is unfinished just when `next` points to it, and no other is ever
+// removed.
 import file_details
 import io
 import ./changes { Person }
 import ./problems
 import ./release_folders
 import ./releases { Release }
+import ./turns { Turn }
 
 fn folder_name(number: Size) -> Text { "releases/{number.zero_pad(6)}" }
 
@@ -31,7 +33,7 @@ pub fn live_number(top: io.Folder) -> Size { linked_number(top, "live") else 0 }
 
 pub fn load_live(top: io.Folder) -> Release {
   // A release may be under way, so keep this order. A folder that's listed had `next` before it,
-  // and if that link has gone when it's read, it has become `live`.
+  // and if that link has gone when it's read, `live` has taken its place.
   names = top.list_names("releases") catch io.Error { reason: :missing, .. } { List<Text>() }
   unfinished = linked_number(top, "next")
   number = live_number(top)
@@ -55,32 +57,46 @@ pub fn paths_of(top: io.Folder, release: Release) -> List<Text> {
   paths
 }
 
-// The caller holds the store's lock, and `release` follows what `load_live` returned under it.
-pub fn publish(top: io.Folder, release: Release, person: Person, now: Moment) {
-  // The link moves only after the release has been written, synced and read back intact.
+// `release` follows what `load_live` returned in this turn.
+pub fn publish(top: io.Folder, turn: Turn, release: Release, person: Person, now: Moment) {
+  // Nothing is put in the store until the release has been written, synced and read back intact.
   claim before io.Folder.sync_tree(_, _) { release_folders.write returned _ }
-  claim before io.Folder.rename(_, _, _, _, _) {
+  claim before Turn.put(_, _, _) {
     io.Folder.sync_tree returned _ and release_folders.load returned _
   }
 
-  // `next` is synced before its folder is made, or a power cut could leave the folder without it.
-  claim before io.Folder.make_folders(_, _, _) { io.Folder.sync returned _ }
-  claim before file_details.make_symlink_below(_, _, _) { not io.Folder.sync called }
+  // Each step is durable before the next, or a power cut could leave the folder without `next`.
+  claim before Turn.put(_, staged, _) { staged != "release" or Turn.put(at: "next") returned _ }
+  claim before Turn.put(_, _, at) { at != "live" or Turn.put(name: "release") returned _ }
+  claim if succeeds { Turn.put(at: "live") returned _ }
 
-  claim if succeeds { io.Folder.rename returned _ }
-
-  name = folder_name(release.number)
-  if linked_number(top, "next") != release.number {
-    top.remove("next")
-    file_details.make_symlink_below(top, "next", name)
-  }
-
-  top.sync()
-  top.remove_tree(name)
-  top.make_folders(name, mode: 0o755)
-  folder = top.subfolder(name)
+  turn.folder.make_folders("release", mode: 0o755, durable: false)
+  folder = turn.folder.subfolder("release")
   release_folders.write(folder, release, person, now)
   folder.sync_tree()
   _ = release_folders.load(folder, release.number)
-  top.rename("next", "live")
+
+  if not top.exists("releases") {
+    turn.folder.make_folders("releases", mode: 0o755, durable: false)
+    turn.put("releases", "releases")
+  }
+
+  name = folder_name(release.number)
+  put_link(turn, "next", name)
+  if top.exists(name) { turn.discard(name) }
+  turn.put("release", name)
+  put_link(turn, "live", name)
+
+  // The release is live, even if another writer has overtaken this one and has to do the rest.
+  finish(top, turn) catch io.Error { reason: :missing, .. } {}
+}
+
+fn put_link(turn: Turn, link: Str, target: Str) {
+  file_details.make_symlink_below(turn.folder, link, target)
+  turn.put(link, link)
+}
+
+// Removes `next` once its release is live. A writer begins with this, in case the last was killed.
+pub fn finish(top: io.Folder, turn: Turn) {
+  if linked_number(top, "next") == live_number(top) { turn.discard("next") }
 }

@@ -1,7 +1,8 @@
 // The store's folder, its lock and the saved draft.
 //
-// Writers take turns by a lock that only the store's owner can open. Readers take none: the draft
-// and `live` are each replaced by one rename, and a published release never changes.
+// Writers wait for each other by a lock that only the store's owner can open, and only change the
+// store through a Turn, in case that lock is removed. Readers take no lock: the draft and `live`
+// are each replaced by one rename, and a published release never changes.
 import file_details
 import io
 import json
@@ -12,40 +13,44 @@ import ./limits { Name }
 import ./problems
 import ./publishing
 import ./releases { Release }
+import ./turns { Turn }
 
 const draft_file = "draft.json"
-const next_draft_file = "draft.next"
 const lock_file = "lock"
 
 // The group's bits also show the rights that an ACL gives.
 const others_may_write = 0o022
 const others_may_open = 0o066
 
-// A writer's lock is held for as long as its Store is, and the kernel frees it if the process is
-// killed.
-pub type Store { folder: io.Folder, owner: Int, lock: io.File? }
+// The folder is only open to read, so nothing can be changed through it.
+pub type Store { folder: io.Folder, owner: Int }
+
+// The lock is held for as long as its Writer is, and the kernel frees it if the process is killed.
+pub type Writer { pub readonly store: Store, turn: Turn, lock: io.File }
 
 pub fn open_to_read(path: Path) -> Store {
   folder = io.Folder.open_to_read(path)
   owner = owner_of(folder)
-  Store { folder, owner, lock: none }
+  Store { folder, owner }
 }
 
-pub fn open_to_edit(path: Path) -> Store {
-  folder = io.Folder.open_to_edit(path)
-  owner = owner_of(folder)
-  if owner != Process.user() {
+pub fn open_to_edit(path: Path) -> Writer {
+  store = open_to_read(path)
+  if store.owner != Process.user() {
     fail problems.refused("run this through sudo, as the account that owns the store")
   }
 
   // Whatever the caller's own umask is, everyone may read what's saved. A default ACL overrides any
   // umask, so each file and folder is also made with a mode that lets nobody else write it.
   _ = ProcessControl.umask(0o022)
-  lock = wait_for_turn(folder, owner)
+  (lock, turn) = turns.unless_overtaken(() => {
+    lock = wait_for_turn(io.Folder.open_to_edit(path), store.owner)
+    turn = turns.begin(path)
+    publishing.finish(store.folder, turn)
+    (lock, turn)
+  })
 
-  // A command that was killed may have left a rename that a power cut could still undo.
-  folder.sync()
-  Store { folder, owner, lock }
+  Writer { store, turn, lock }
 }
 
 // Whoever can open a file can lock it, and may still have it open after a chmod. So a lock that has
@@ -113,12 +118,8 @@ fn Store.read_draft(self) -> Draft {
   json.decode_saved<Draft>(saved) catch e { fail problems.damaged("{draft_file}: {e}") }
 }
 
-// `Folder.save` won't do, since it fails while a reader has locked the file that a killed save
-// left.
-pub fn Store.save_draft(self, draft: Draft) {
-  @folder.remove(next_draft_file, durable: false)
-  @folder.stage(draft_file, json.encode(draft), at: next_draft_file, mode: 0o644)
-  @folder.rename(next_draft_file, draft_file)
+pub fn Writer.save_draft(self, draft: Draft) {
+  turns.unless_overtaken(() => @turn.save(draft_file, json.encode(draft)))
 }
 
 pub fn Store.load_live(self) -> Release {
@@ -127,6 +128,6 @@ pub fn Store.load_live(self) -> Release {
   live
 }
 
-pub fn Store.publish(self, release: Release, person: Person, now: Moment) {
-  publishing.publish(@folder, release, person, now)
+pub fn Writer.publish(self, release: Release, person: Person, now: Moment) {
+  turns.unless_overtaken(() => publishing.publish(@store.folder, @turn, release, person, now))
 }
