@@ -49,7 +49,8 @@ pub fn Turn.put(self, name: Str, at: Str) { @folder.rename(name, at, into: @top)
 pub fn Turn.discard(self, path: Str) { @top.rename(path, unused_name(), into: @folder) }
 
 pub fn Turn.save(self, name: Str, text: Str) {
-  @top.stage(name, text, at: name, mode: 0o644, drafts: @folder)
+  // `put` syncs it. Syncing it here would log a warning if an overtaker had deleted it meanwhile.
+  @top.stage(name, text, at: name, mode: 0o644, durable: false, drafts: @folder)
   @put(name, name)
 }
 
