@@ -42,9 +42,13 @@ pub fn Layers.inherits(self, ward: Name, drug: Name) -> Bool {
   @wards.get(ward) is some(overrides) and overrides.get(drug)?.limits is none
 }
 
-pub fn Layers.entry(self, scope: Scope, drug: Name) -> read Entry? {
+pub spec fn Layers.entry(self, scope: Scope, drug: Name) -> Entry? {
   :ward(ward) = scope else return @common.get(drug)
-  (try @wards.get(ward)).get(drug)
+  if @wards.get(ward) is some(overrides) { overrides.get(drug) } else { none }
+}
+
+fn Layers.layer_of(self, scope: Scope) -> read Layer? {
+  if scope is :ward(ward) { @wards.get(ward) } else { @common }
 }
 
 // Returns the edits of an entry that haven't been released, even those whose values were replaced.
@@ -67,7 +71,7 @@ pub fn Layers.unreleased(self, scope: Scope, drug: Name, live: Release) -> List<
     }
   }
 
-  entry = @entry(scope, drug) else return []
+  entry = @layer_of(scope)?.get(drug) else return []
   entry.revisions().filter(revision => not @is_released(scope, drug, entry, revision, live))
 }
 
@@ -317,7 +321,7 @@ fn Layers.entries_for(
 
   var entries: Layer = Map()
   for drug, limits in rows {
-    if @entry(scope, drug)?.limits != limits {
+    if @layer_of(scope)?.get(drug)?.limits != limits {
       replaced = @replaced_by(author, scope, drug, live)
       entries[drug] = Entry { limits, author, edit_number, replaced }
     }

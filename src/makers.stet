@@ -143,27 +143,27 @@ pub spec fn has_uncovered_authors(
   ward: Name,
   live: Release,
 ) -> Bool {
-  every drug, _ in now.common {
-    if not was.inherits(ward, drug) and is_shared_change(now, ward, drug, live) {
+  every drug, entry in now.common {
+    if not was.inherits(ward, drug) and is_in_change(drug, entry, now, ward, live) {
       has_authors(people, now.unreleased(:common, drug, live))
     }
   }
 }
 
-// Returns whether a ward inherits a drug's entry, and doesn't have it live.
-fn is_shared_change(layers: Layers, ward: Name, drug: Name, live: Release) -> Bool {
+// Whether a ward inherits this shared entry, and doesn't have it live.
+spec fn is_in_change(drug: Name, entry: Entry, layers: Layers, ward: Name, live: Release) -> Bool {
   layers.inherits(ward, drug)
-    and not (live.wards.has(ward) and layers.common.get(drug)?.limits == live.limits_of(ward, drug))
+    and not (live.wards.has(ward) and entry.limits == live.limits_of(ward, drug))
 }
 
 fn uncovered_authors(was: Layers, now: Layers, ward: Name, live: Release) -> List<Person> {
   claim has_uncovered_authors(result, was, now, ward, live)
 
   var authors = List<Person>()
-  for drug, _ in now.common {
-    if not was.inherits(ward, drug) and is_shared_change(now, ward, drug, live) {
-      add_authors(edit authors, now.unreleased(:common, drug, live))
-    }
+  for drug, entry in now.common {
+    if was.inherits(ward, drug) or not now.inherits(ward, drug) { continue }
+    if live.wards.has(ward) and entry.limits == live.limits_of(ward, drug) { continue }
+    add_authors(edit authors, now.unreleased(:common, drug, live))
   }
 
   authors
@@ -179,7 +179,7 @@ pub spec fn has_replaced_authors(
   live: Release,
 ) -> Bool {
   every drug, entry in now.common {
-    if was.common.get(drug) != entry and is_shared_change(now, ward, drug, live) {
+    if was.common.get(drug) != entry and is_in_change(drug, entry, now, ward, live) {
       every revision in entry.replaced {
         if revision.edit_number > live.edit_number_of(ward) { people.has(revision.author) }
       }
@@ -194,9 +194,9 @@ fn replaced_authors(was: Layers, now: Layers, ward: Name, live: Release) -> List
   drafted = live.edit_number_of(ward)
   for drug, entry in now.common {
     if entry.replaced.is_empty() or was.common.get(drug) == entry { continue }
-    if is_shared_change(now, ward, drug, live) {
-      add_authors(edit authors, entry.replaced.filter(revision => revision.edit_number > drafted))
-    }
+    if not now.inherits(ward, drug) { continue }
+    if live.wards.has(ward) and entry.limits == live.limits_of(ward, drug) { continue }
+    add_authors(edit authors, entry.replaced.filter(revision => revision.edit_number > drafted))
   }
 
   authors
