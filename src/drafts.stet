@@ -47,12 +47,42 @@ spec fn is_kept(was: Change?, now: Change?) -> Bool {
 }
 
 // Whether a ward's change, if it has one, names everyone whose entries are behind it after an edit.
+// If the edit didn't reach the ward, it names them as well as it did before.
 spec fn names_makers(change: Change?, was: Layers, now: Layers, ward: Name, live: Release) -> Bool {
-  if change is some(found) {
-    makers.has_recent_authors(author => found.proposal.editors.has(author), now, ward, live)
-      and makers.has_uncovered_authors(found.proposal.editors, was, now, ward, live)
-      and makers.has_replaced_authors(found.proposal.editors, was, now, ward, live)
+  found = change else return true
+  editors = found.proposal.editors
+  has_recent = if same_table(was, now, ward) and makers.is_untouched(was, now, ward) {
+    if makers.has_recent_authors(
+      author => found.proposal.names_user_id_of(author),
+      was,
+      ward,
+      live,
+    ) {
+      makers.has_recent_authors(author => found.proposal.names_user_id_of(author), now, ward, live)
+    }
+  } else {
+    makers.has_recent_authors(author => editors.has(author), now, ward, live)
   }
+
+  has_recent
+    and makers.has_uncovered_authors(editors, was, now, ward, live)
+    and makers.has_replaced_authors(editors, was, now, ward, live)
+}
+
+proof fn untouched_names_makers(
+  change: Change,
+  was: Layers,
+  now: Layers,
+  ward: Name,
+  live: Release,
+) {
+  require same_table(was, now, ward) and makers.is_untouched(was, now, ward)
+  claim names_makers(change, was, now, ward, live)
+
+  prove every drug: Name { was.wards[ward].get(drug) == now.wards[ward].get(drug) }
+  prove every drug: Name { was.inherits(ward, drug) == now.inherits(ward, drug) }
+  prove makers.has_uncovered_authors(change.proposal.editors, was, now, ward, live)
+  prove makers.has_replaced_authors(change.proposal.editors, was, now, ward, live)
 }
 
 // Whether a ward's change, if it has one, names everyone who's behind what that ward keeps out.
@@ -238,7 +268,7 @@ fn Draft.change_after(
     names_overriders(result, edited, ward, live)
   }
 
-  claim if succeeds and result is some(change) {
+  claim if succeeds and not same_table(@layers, edited, ward) and result is some(change) {
     every person: Person {
       if copied_editors.has(person) { change.proposal.editors.has(person) }
     }
@@ -247,6 +277,12 @@ fn Draft.change_after(
   now = try edited.table_of(ward)
   is_same = @layers.table_of(ward) == now
   if is_same and not @pending.has(ward) { return none }
+
+  // An edit that doesn't reach a ward adds no editor, even one that an earlier version left out.
+  if is_same and makers.has_same_entries(@layers, edited, ward) {
+    proof untouched_names_makers(@pending[ward], @layers, edited, ward, live)
+    return @pending[ward]
+  }
 
   authors = makers.after_edit(@layers, edited, ward, live) + copied_editors
   if is_same {

@@ -236,6 +236,17 @@ test "a copy passes those editors on, until it's released or removed" {
   expect draft.pending["hdu"].proposal.editors == [ann]
 }
 
+// An earlier version recorded only the first name of Ann's user ID, and let another account with
+// her second name approve.
+test "an old change gains no editor from an edit of other wards, and doesn't block it" {
+  var draft = approved_draft()
+  draft.layers.wards["nicu"]["zorvex"].author.name = each("anna", "bob")
+  before = copy draft.pending["nicu"]
+  action: Edit = each(Edit.add_ward("er"), Edit.put(:common, table_of("zorvex", 6)))
+  draft.apply(action, dee, Release.none_yet())
+  expect draft.pending["nicu"] == before
+}
+
 test "a replaced edit makes no editor once it has been released, in any ward" {
   var draft = approved_draft()
   var live = draft.release(Release.none_yet())

@@ -58,6 +58,22 @@ pub fn add_authors(edit people: List<Person>, revisions: [Revision]) {
   for revision in revisions { add_person(edit people, revision.author) }
 }
 
+// Whether an edit left alone both a ward's own entries and the shared ones that it inherits.
+pub spec fn is_untouched(was: Layers, now: Layers, ward: Name) -> Bool {
+  was.wards.get(ward) == now.wards.get(ward) and every drug, entry in now.common {
+    if now.inherits(ward, drug) { was.common.get(drug) == entry }
+  }
+}
+
+pub fn has_same_entries(was: Layers, now: Layers, ward: Name) -> Bool {
+  claim result == is_untouched(was, now, ward)
+
+  was.wards.get(ward) == now.wards.get(ward)
+    and now.common.all(
+      (drug, entry) => was.common.get(drug) == entry or not now.inherits(ward, drug)
+    )
+}
+
 // Returns the authors of the entries that are behind a ward's change after an edit.
 pub fn after_edit(was: Layers, now: Layers, ward: Name, live: Release) -> List<Person> {
   claim has_recent_authors(author => result.has(author), now, ward, live)
