@@ -96,14 +96,14 @@
 - A copy is refused with exit 1 if FROM doesn't exist, or else if NEW does. A name that `add-ward`
   wouldn't take is exit 2 in either place.
 - Earlier versions recorded only the last edit of each entry, so those before it make no editors.
-- Once this version has saved the draft, an earlier one refuses it.
+- Going back to an earlier version isn't supported once this one has saved the draft or released.
 - A warning limit may equal a hard limit.
 - A ward that has been released can't be removed.
 - A voided approval stays void, even if the table is changed back.
 - An edit that takes a ward back to its live table ends the change, and clears its editors.
 - Writing the values that an entry already has voids nothing, and doesn't change its author.
 - Entries from a version that didn't number them count as older than every release, and nobody is
-  recorded as having unset one then. Going back to that version isn't supported.
+  recorded as having unset one then.
 - An approval can't be withdrawn, except by an edit of the table. A third person may add theirs.
 - A ward has no live table until its first one is approved. It can't opt out of a shared drug.
 - `import` adds and replaces entries, and removes none. One bad or repeated row refuses the file.

@@ -108,21 +108,27 @@ A ward's *change* is the new table that's waiting for release, with its editors 
 
 **Who approves**
 - A release can only hold a table along with approvals of its hash, for that ward, by two different
-  people who aren't among its recorded editors.
-- Nobody may approve a change that their own unreleased edit made. Only the three cases below are
-  proved, and in them an entry is *yours* only if you were the last to change or unset it. So once a
-  colleague alters any part of it, or sets its values elsewhere, you may be able to approve your own
-  numbers for another ward (see REVIEWS.md).
-  - No table goes live on your approval if it differs from the ward's live table because of an entry
-    of yours that's newer than that table. For a first table, this covers only the ward's own entries.
-  - If `add-ward`, `copy-ward` or `unset` brings your unreleased shared entry, or its removal, into a
-    ward's change, you become an editor. An entry that's newer than every live table always counts as
-    unreleased. Telling which older ones do is only tested.
-  - If a ward is copied while your override there, or its removal, is unreleased, you become an editor
-    of the copy. Until the copy is released, you become an editor of any copy of it too.
+  user IDs that aren't among its recorded editors'.
+- No approval or new editor leaves an approver with the user ID or the name of anyone else on the change.
+- Nobody may approve a change that their own unreleased edit made. Only the cases below are proved.
+  - No table goes live on your user ID's approval if it differs from the ward's live table because of
+    an entry that you were the last to change, and that's newer than that table. For a first table,
+    this covers only the ward's own entries.
+  - Your edit of an entry stays unreleased through any later edit, even one that replaces your values,
+    unless its ward is removed. This leaves out overrides from a version that didn't number its edits.
+  - If `add-ward`, `copy-ward` or `unset` brings a shared entry, or its removal, into a ward's change
+    while your edit of it is unreleased, you become an editor. So you do if a colleague's edit of the
+    entry brings it in, and yours is newer than the ward's live table. The edits of an entry that's
+    newer than every live table always count as unreleased. Telling which older ones do is only tested.
+  - If a ward is copied while your edit of one of its own entries is unreleased, or while you're an
+    editor of its change, you become an editor of the copy.
+- An edit that changes a ward's table makes an editor of everyone whom its kept-out lines then name,
+  and of anyone else with an unreleased edit of those overrides. Any other edit only adds lines for its
+  own shared change, which releasing an earlier table doesn't clear.
 - Editors stay on a change until it ends.
 - `approve` takes an approval just when it quotes the current change's code, and comes from someone
-  who isn't a recorded editor and hasn't approved yet. It changes nothing else in the draft.
+  with neither the user ID nor the name of a recorded editor or approver. It changes nothing else in
+  the draft.
 - Every command edits and approves in the name of the caller whom it identified.
 
 **Edits and reviews**
@@ -169,20 +175,26 @@ A ward's *change* is the new table that's waiting for release, with its editors 
 - A table's text has a line for each drug and no others, with each limit's exact value under its own
   heading. Its hash is the SHA-256 of that text, and equal tables have the same text.
 - Only that text is written to a ward's file, and a release is refused if the file holds anything else.
-- `live` is only moved after the steps that write, sync and read back a release have succeeded. That
-  they act on the right folder is only tested.
+- `live` is only moved after the steps that write, sync and read back a release, and put it in place,
+  have succeeded. That they act on the right folder is only tested.
 
 ## What's only tested, or checked at run time
 - **Tested:** that a kill, a power cut or a failing disk leaves the old release or the new one, whole.
   That's simulated at each file operation, and the built program is also killed at its system calls.
 - **Tested:** in the same two ways, that `approve-all` saves all of its approvals or none.
 - **Tested:** by that simulation alone, that `copy-ward` saves the whole new ward or none of it.
-- **Tested:** whole histories. The proofs take one command at a time, and believe the saved author of
-  each entry. Runs of up to four steps on one limit, with new wards, copies and releases among them,
-  are searched for someone approving their own change, and runs of up to six for a shared change
-  that's kept out unseen. Random runs of the real commands, through their saved files, are compared
-  with a plain model. Only that and the examples show that nobody is made an editor without cause, and
-  that an edit conflicts with an approval only as NOTES.md says.
+- **Tested:** whole histories. The proofs take one command at a time, and believe the saved authors of
+  each entry. Runs of up to four steps on one entry, with new wards, copies, releases and a colleague's
+  edits among them, are searched for someone approving their own change. Runs of up to six are searched
+  for a shared change that's kept out unseen, or whose line is cleared on its author's approval. Random
+  runs of the real commands, through their saved files, are compared with a plain model. Only that and
+  the examples show that nobody is made an editor without cause, and that an edit conflicts with an
+  approval only as NOTES.md says.
+- **Tested:** that no command undoes another when `lock` is removed. A writer is stalled at each file
+  operation while others release a correction, in simulation and in the built program, and four are
+  also paused at random. The compiler checks that only two functions rename a file, and both go through
+  the writer's own folder.
+- **Tested:** that a change to any byte of a new release's evidence is found.
 - **Tested:** that each command gives the rules what was saved, and then saves or publishes their
   answer. The proofs would allow a command that saved the old draft, or published nothing.
 - **Tested:** that a reader delays nobody, with every lock held that it could take, and that it
@@ -193,12 +205,14 @@ A ward's *change* is the new table that's waiting for release, with its editors 
   numbers, CSV and JSON, writing the draft and the evidence, and all printed text, including a review's.
 - **Tested:** that different tables have different files, and that a code depends on the ward, the
   edit and both tables. SHA-256 is trusted to tell files apart.
-- **Checked by every command:** the live files match their evidence. All but `verify` also check
-  that each draft table is either the live one or the one that's up for approval, and that each
-  change names the recent authors of its entries. The proofs about reviews and releases rely on that.
+- **Checked by every command:** the live files match their evidence, and that matches any checksum that
+  it has. All but `verify` also check that each draft table is either the live one or the one that's up
+  for approval, and that each change names the recent authors of its entries. The proofs about reviews
+  and releases rely on that.
 - **Not covered:** a change that was already waiting when this program replaced an earlier version.
-  It keeps the editors that it had, which may be too few, so check those by hand. It may also have
-  been approved before reviews showed what a ward keeps out, so read `status` before releasing it.
+  It keeps the editors that it had, which may be too few, and its approvals, which may count one name
+  twice. Releasing it may clear a kept-out line that names an approver, or that its review never showed.
+  So read `status` before releasing it. Nor are edits known that an earlier version had replaced.
 - **Not tested:** sudo itself. The tests set its two variables by hand.
 
 With 3,000 drugs in 60 wards, a command takes 0.1 to 0.5 s, or 1.5 s if it changes every entry.
