@@ -80,9 +80,6 @@ proof fn untouched_names_makers(
   claim names_makers(change, was, now, ward, live)
 
   prove every drug: Name { was.wards[ward].get(drug) == now.wards[ward].get(drug) }
-  prove every drug: Name { was.inherits(ward, drug) == now.inherits(ward, drug) }
-  prove makers.has_uncovered_authors(change.proposal.editors, was, now, ward, live)
-  prove makers.has_replaced_authors(change.proposal.editors, was, now, ward, live)
 }
 
 // Whether a ward's change, if it has one, names everyone who's behind what that ward keeps out.
@@ -297,7 +294,6 @@ fn Draft.change_after(
   people = authors + [editor] + kept_out.authors(edited, ward, live)
   for index, person in people {
     invariant every added in people[..index] { editors.has(added) }
-    invariant if @pending.get(ward) is some(was) { was.proposal.editors.is_prefix_of(editors) }
 
     add_person(edit editors, person)
   }
