@@ -4,6 +4,8 @@
 - Should a change that was already waiting at the upgrade go live as "approved by bob, bob", or on an
   approval that its editor gave under another user ID? Waiting changes are to keep their approvals,
   and names are only compared "from now on", so for now it does. `status` shows the names.
+- May someone approve such a change if it clears a kept-out line naming them? Rule 1 says no, but
+  waiting changes are to keep their editors, so for now they may, until an edit changes that table.
 
 ## Rules that must always hold
 1. No changed table goes live unless two different people, neither of them its editor, approved its

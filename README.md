@@ -109,7 +109,8 @@ A ward's *change* is the new table that's waiting for release, with its editors 
 **Who approves**
 - A release can only hold a table along with approvals of its hash, for that ward, by two different
   user IDs that aren't among its recorded editors'.
-- No approval or new editor leaves an approver with the user ID or the name of anyone else on the change.
+- If no approver of a change shares a user ID or a name with an editor or another approver, that's
+  still so after any approval or new editor.
 - Nobody may approve a change that their own unreleased edit made. Only the cases below are proved.
   - No table goes live on your user ID's approval if it differs from the ward's live table because of
     an entry that you were the last to change, and that's newer than that table. For a first table,
