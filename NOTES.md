@@ -1,35 +1,27 @@
 # Notes
 
-## Open questions about the spec
-- Should a change that was already waiting at the upgrade go live as "approved by bob, bob", or on an
-  approval that its editor gave under another user ID? Waiting changes are to keep their approvals,
-  and names are only compared "from now on", so for now it does. `status` shows the names.
-- May someone approve such a change if it clears a kept-out line naming them? Rule 1 says no, but
-  waiting changes are to keep their editors, so for now they may, until an edit changes that table.
-
 ## Rules that must always hold
 1. No changed table goes live unless two different people, neither of them its editor, approved its
    exact values. Nobody approves a change that their own unreleased edit made, or that clears a
    kept-out line naming them.
 2. Warning limits lie within hard limits.
 3. A ward's table is the shared entries, with the ward's own in place of those that it overrides.
-4. A reviewer is shown every difference from the live table, and approves only what was shown.
-5. An edit voids the approvals of every ward whose table it changes, and of no other ward.
-6. A release publishes every approved table, and every other ward keeps the table that it had.
-7. After any kill, the live release has a complete and matching approval record.
-8. A shared change that a ward keeps out stays in `status` until the ward's entry no longer keeps it
+4. A reviewer approves only what was shown. The `review` or `review-all` that gave their code showed
+   every difference from each ward's live table, under that ward's name.
+5. An edit voids the approvals of every ward whose table it changes. Every other ward keeps its
+   approvals and its code.
+6. `copy-ward FROM NEW` changes no table but NEW's. Straight after it, `show NEW` prints just what
+   `show FROM` does, with or without `--overrides`.
+7. A shared change that a ward keeps out stays in `status` until the ward's entry no longer keeps it
    out, or a table whose review showed it is released.
-9. An account that can only read the store can't delay anyone's command.
-10. Commands that run at once never undo each other or show a mix of two states, even if `lock` is
-    removed, and a published release never changes.
-11. `approve-all` approves only changes whose every difference was shown, under that ward's name, by
-    the `review-all` that gave its code.
-12. After a kill or a failure, `approve-all` has recorded all of its approvals or none.
-13. Straight after `copy-ward FROM NEW`, `show NEW` prints just what `show FROM` does, with or
-    without `--overrides`.
-14. A copy leaves every other ward's table, approvals and code as they were.
-15. After a kill, a copy is there with all of its entries, or isn't there at all.
-16. `verify` passes a release that this version made only with its record as published.
+8. A release publishes every approved table, and every other ward keeps the table that it had.
+9. A published release never changes, and `verify` passes one that has a checksum only with its
+   record as published.
+10. After a kill or a failure, a command has happened wholly or not at all, even one that approves
+    many wards or copies many entries, and the live release has a complete and matching approval record.
+11. Commands that run at once never undo each other or show a mix of two states, even if `lock` is
+    removed.
+12. An account that can only read the store can't delay anyone's command.
 
 ## Other rules
 - A person is a Linux account, as reported by sudo, and the store belongs to a service account.
@@ -53,7 +45,6 @@
   released once that ward has such a table. Setting and unsetting are both edits.
 - The author of a released shared entry may approve it for another ward, when a colleague adds the
   ward or removes its override, even if only one ward has accepted the entry.
-- A change that was waiting at an upgrade keeps the editors and approvals that it had.
 - An edit that leaves a table as it is, but would make one of its approvers an editor, is refused
   until the change is released or altered. That happens when an override with the shared values is
   set or unset.
@@ -71,8 +62,6 @@
   `release` end with those that remain, by ward and then drug. `review` has its ward's just before
   "To approve:", or after "same as live". A line that appears while the table stays the same voids
   nothing and blocks nothing, and releasing that table doesn't clear it.
-- A review from before those lines existed counts for rule 8. A table that was approved under one
-  keeps its approvals, and releasing it clears its lines.
 - `review-all` covers the named wards, even those that are ready to release, or else every ward that
   still needs an approval. It prints their `status` lines, which of them have no live table, the
   blocks, what's kept out and the command that approves them. What's kept out is listed for the named
