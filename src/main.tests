@@ -73,6 +73,7 @@ test "a bad edit saves nothing" with scenarios {
     order =
       "warning limits must lie within hard limits: hard_min <= warn_min <= warn_max <= hard_max"
     expect run_command("{ann} set icu zorvex mg/h 1 2 11 10") == problem(2, order)
+    expect run_command("{ann} set nicu zorvex mg/h 1 2 10.000001 10") == problem(2, order)
     expect run_command("{ann} import icu", input: "{header}a,mg,1,2,3,4\nb,mg,2,1,3,4\n")
       == problem(2, "line 3: {order}")
     expect run_command("{ann} import icu", input: [0xff]) == problem(2, "the input isn't UTF-8")
@@ -1292,6 +1293,58 @@ test "nobody signs off their own override of a tightening, however old it is" wi
     expect ok("SUDO_UID=61002 SUDO_USER=bob {approval}")
       == "nicu: needs 1 more approval (edited by ann, dee; approved by bob)\n"
     expect_refusal("SUDO_UID=61022 SUDO_USER=bob {approval}", "you've already approved this change")
+  })
+}
+
+test "a first table's review has every entry, and a code even once it's approved" with scenarios {
+  with_empty_store(() => {
+    write_file("store/draft.json", override_draft)
+    expect ok("review nicu") == """
+      nicu: ready to release (edited by ann, dee; approved by bob, cy)
+
+      This is the ward's first table.
+      added zorvex
+        unit      mg/h
+        hard_min  1
+        warn_min  2
+        warn_max  8
+        hard_max  10
+
+      0 other entries are unchanged.
+      To approve: approve nicu cca59ee6c4467f6bd42444829c8a7347ade0ada71a79385115a96431abcb755d
+
+      """
+  })
+}
+
+test "a release takes sudo, and its wards can't be removed" with scenarios {
+  with_empty_store(() => {
+    write_file("store/draft.json", override_draft)
+    expect_refusal("release", "run this through sudo, so that it's known who you are")
+    people = "(edited by ann, dee; approved by bob, cy)"
+    expect ok("{ann} release") == "Release 1 is live.\nnicu: published {people}\n"
+    expect_refusal("{ann} remove-ward nicu", "nicu has a live table, so it can't be removed")
+    expect ok("verify") == """
+      Release 1 is live, and its approval record is complete and matches.
+      nicu: sha256 b3b264c03e5c6fb81129d42194f5ecd5ff3b3798f9f95c2be049f6bf58b2b1f4 {people}
+
+      """
+  })
+}
+
+test "a new ward is removed without a word about its entries or approvals" with scenarios {
+  with_empty_store(() => {
+    write_file("store/draft.json", override_draft)
+    expect ok("{ann} remove-ward nicu") == "Saved.\n"
+    expect ok("status") == "Nothing is live yet.\n"
+  })
+}
+
+test "a stray file in the live folder is damage" with scenarios {
+  with_second_release_ready(() => {
+    write_file("store/releases/000001/notes.txt", "stray\n")
+    expect run_command("show nicu")
+      == problem(3, "the store is damaged: release 1: notes.txt has no evidence")
   })
 }
 
