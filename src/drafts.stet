@@ -1,10 +1,10 @@
 // The tables as they're being edited, with a change for each ward whose table isn't the live one.
 import json { Json }
 import ./changes { Approval, Approved, Change, Person, Proposal, add_person }
-import ./kept_out
+import ./editor_rules as rules
+import ./editors
 import ./layers { BadEdit, Edit, Layers }
 import ./limits { Name }
-import ./makers
 import ./releases { Release }
 import ./sheets { Sheet }
 import ./tables
@@ -48,44 +48,55 @@ spec fn is_kept(was: Change?, now: Change?) -> Bool {
 
 // Whether a ward's change, if it has one, names everyone whose entries are behind it after an edit.
 // If the edit didn't reach the ward, it names them as well as it did before.
-spec fn names_makers(change: Change?, was: Layers, now: Layers, ward: Name, live: Release) -> Bool {
+spec fn names_authors(
+  change: Change?,
+  was: Layers,
+  now: Layers,
+  ward: Name,
+  live: Release,
+) -> Bool {
   found = change else return true
   editors = found.proposal.editors
-  has_recent = if same_table(was, now, ward) and makers.is_untouched(was, now, ward) {
-    if makers.has_recent_authors(
+  has_recent = if same_table(was, now, ward) and rules.is_untouched(was, now, ward) {
+    if rules.has_recent_authors(
       author => found.proposal.names_user_id_of(author),
       was,
       ward,
       live,
     ) {
-      makers.has_recent_authors(author => found.proposal.names_user_id_of(author), now, ward, live)
+      rules.has_recent_authors(author => found.proposal.names_user_id_of(author), now, ward, live)
     }
   } else {
-    makers.has_recent_authors(author => editors.has(author), now, ward, live)
+    rules.has_recent_authors(author => editors.has(author), now, ward, live)
   }
 
   has_recent
-    and makers.has_uncovered_authors(editors, was, now, ward, live)
-    and makers.has_replaced_authors(editors, was, now, ward, live)
+    and rules.has_inherited_authors(editors, was, now, ward, live)
+    and rules.has_replaced_authors(editors, was, now, ward, live)
 }
 
-proof fn untouched_names_makers(
+proof fn untouched_names_authors(
   change: Change,
   was: Layers,
   now: Layers,
   ward: Name,
   live: Release,
 ) {
-  require same_table(was, now, ward) and makers.is_untouched(was, now, ward)
-  claim names_makers(change, was, now, ward, live)
+  require same_table(was, now, ward) and rules.is_untouched(was, now, ward)
+  claim names_authors(change, was, now, ward, live)
 
   prove every drug: Name { was.wards[ward].get(drug) == now.wards[ward].get(drug) }
 }
 
 // Whether a ward's change, if it has one, names everyone who's behind what that ward keeps out.
-spec fn names_overriders(change: Change?, entries: Layers, ward: Name, live: Release) -> Bool {
+spec fn names_kept_out_authors(
+  change: Change?,
+  entries: Layers,
+  ward: Name,
+  live: Release,
+) -> Bool {
   if change is some(found) {
-    kept_out.has_authors(found.proposal.editors, entries, ward, live)
+    rules.has_kept_out_authors(found.proposal.editors, entries, ward, live)
   }
 }
 
@@ -115,14 +126,14 @@ pub fn Draft.apply(edit self, action: Edit, editor: Person, live: Release) {
   claim if succeeds {
     every ward: Name {
       keeps_editors((old @pending).get(ward), @pending.get(ward))
-        and names_makers(@pending.get(ward), old @layers, @layers, ward, live)
+        and names_authors(@pending.get(ward), old @layers, @layers, ward, live)
     }
   }
 
-  // Adding a ward or removing an override never lets anyone approve their unreviewed shared edit.
+  // Adding a ward or removing an override never lets anyone approve their unreleased shared edit.
   claim if succeeds {
     every ward, change in @pending {
-      makers.has_unreviewed_authors(change.proposal.editors, old @layers, @layers, ward, live)
+      rules.has_surely_unreleased_authors(change.proposal.editors, old @layers, @layers, ward, live)
     }
   }
 
@@ -130,7 +141,7 @@ pub fn Draft.apply(edit self, action: Edit, editor: Person, live: Release) {
   claim if succeeds {
     every ward: Name {
       same_table(old @layers, @layers, ward)
-        or names_overriders(@pending.get(ward), @layers, ward, live)
+        or names_kept_out_authors(@pending.get(ward), @layers, ward, live)
     }
   }
 
@@ -145,7 +156,7 @@ pub fn Draft.apply(edit self, action: Edit, editor: Person, live: Release) {
 
   // Nobody can approve a copy of their own unreleased entry, or of a change that they've edited.
   claim if succeeds and action is :copy_ward(from, new) and @pending.get(new) is some(change) {
-    makers.has_unreleased_authors(change.proposal.editors, old @layers, from, live)
+    rules.has_copied_authors(change.proposal.editors, old @layers, from, live)
       and if (old @pending).get(from) is some(original) {
         every person in original.proposal.editors { change.proposal.editors.has(person) }
       }
@@ -196,7 +207,7 @@ pub fn Draft.apply(edit self, action: Edit, editor: Person, live: Release) {
 
     invariant every name: Name {
       keeps_editors(@pending.get(name), pending.get(name))
-        and names_makers(pending.get(name), @layers, edited, name, live)
+        and names_authors(pending.get(name), @layers, edited, name, live)
     }
 
     invariant every name: Name {
@@ -206,7 +217,8 @@ pub fn Draft.apply(edit self, action: Edit, editor: Person, live: Release) {
     }
 
     invariant every name: Name {
-      same_table(@layers, edited, name) or names_overriders(pending.get(name), edited, name, live)
+      same_table(@layers, edited, name)
+        or names_kept_out_authors(pending.get(name), edited, name, live)
     }
 
     invariant if action is :copy_ward(from, new) and pending.get(new) is some(change) {
@@ -227,7 +239,7 @@ pub fn Draft.apply(edit self, action: Edit, editor: Person, live: Release) {
 
 // A copy's entries are in its maker's name, so only its change records these people.
 fn Draft.copied_editors(self, from: Name, live: Release) -> List<Person> {
-  makers.unreleased_authors(@layers, from, live) + (@pending.get(from)?.proposal.editors else [])
+  editors.copied_authors(@layers, from, live) + (@pending.get(from)?.proposal.editors else [])
 }
 
 // Returns a ward's change once the layers have been edited, or none if its table is the live one.
@@ -260,9 +272,9 @@ fn Draft.change_after(
   }
 
   claim if succeeds { keeps_editors(@pending.get(ward), result) }
-  claim if succeeds { names_makers(result, @layers, edited, ward, live) }
+  claim if succeeds { names_authors(result, @layers, edited, ward, live) }
   claim if succeeds and not same_table(@layers, edited, ward) {
-    names_overriders(result, edited, ward, live)
+    names_kept_out_authors(result, edited, ward, live)
   }
 
   claim if succeeds and not same_table(@layers, edited, ward) and result is some(change) {
@@ -276,12 +288,12 @@ fn Draft.change_after(
   if is_same and not @pending.has(ward) { return none }
 
   // An edit that doesn't reach a ward adds no editor, even one that an earlier version left out.
-  if is_same and makers.has_same_entries(@layers, edited, ward) {
-    proof untouched_names_makers(@pending[ward], @layers, edited, ward, live)
+  if is_same and not editors.is_reached(@layers, edited, ward) {
+    proof untouched_names_authors(@pending[ward], @layers, edited, ward, live)
     return @pending[ward]
   }
 
-  authors = makers.after_edit(@layers, edited, ward, live) + copied_editors
+  authors = editors.after_edit(@layers, edited, ward, live) + copied_editors
   if is_same {
     // This edit may not void an approval, so it's refused if it would make one unfair.
     var kept = copy @pending[ward]
@@ -290,21 +302,21 @@ fn Draft.change_after(
   }
 
   if live.wards.get(ward) is some(approved) and approved.sheet.rows == now { return none }
-  var editors = copy @pending.get(ward)?.proposal.editors else []
-  people = authors + [editor] + kept_out.authors(edited, ward, live)
+  var named = copy @pending.get(ward)?.proposal.editors else []
+  people = authors + [editor] + editors.kept_out_authors(edited, ward, live)
   for index, person in people {
-    invariant every added in people[..index] { editors.has(added) }
+    invariant every added in people[..index] { named.has(added) }
 
-    add_person(edit editors, person)
+    add_person(edit named, person)
   }
 
   prove every person: Person {
-    if people.has(person) { editors.has(person) }
+    if people.has(person) { named.has(person) }
   }
 
   contents = Sheet(now).digest
   replaces = live.digest_of(ward)
-  Change(Proposal { ward, edit_number: @edit_count + 1, replaces, contents, editors })
+  Change(Proposal { ward, edit_number: @edit_count + 1, replaces, contents, editors: named })
 }
 
 pub data NothingPending { ward: Name }
@@ -354,7 +366,7 @@ pub fn Draft.next_release(self, live: Release) -> Release? {
     every ward, approved in next.wards {
       identical(next.wards.get(ward), live.wards.get(ward))
         or every approval in approved.change.approvals {
-          makers.is_bystander(approval.person, @layers, ward, live)
+          rules.is_bystander(approval.person, @layers, ward, live)
         }
     }
   }
@@ -416,7 +428,7 @@ spec fn is_change_for(pending: Change?, entries: Layers, ward: Name, live: Relea
 pub spec fn Draft.has_every_editor(self, live: Release) -> Bool {
   (every ward, _ in @layers.wards { live.edit_number_of(ward) <= @edit_count })
     and every ward, change in @pending {
-      makers.has_recent_authors(
+      rules.has_recent_authors(
         author => change.proposal.names_user_id_of(author),
         @layers,
         ward,
@@ -435,7 +447,7 @@ pub fn Draft.check_editors(self, live: Release) {
   }
 
   for ward, change in @pending {
-    authors = makers.recent_authors(@layers, ward, live)
+    authors = editors.recent_authors(@layers, ward, live)
     if not authors.all(author => change.proposal.names_user_id_of(author)) {
       fail Mismatch { ward }
     }

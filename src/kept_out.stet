@@ -1,10 +1,9 @@
 // The shared changes that a ward's own entries keep from reaching it. They need no approval, since
 // the ward's table stays as it is, so they're shown until a later table of that ward is released.
-import ./changes { Person, add_person }
+import ./changes { Person }
 import ./drafts { Draft }
 import ./layers { Edit, Layers }
 import ./limits { Name }
-import ./makers
 import ./releases { Release }
 
 // `author` set the ward's own entry.
@@ -74,35 +73,6 @@ pub spec fn lists_all(listed: [KeptOut], layers: Layers, ward: Name, live: Relea
       any found in listed { found.ward == ward and found.drug == drug }
     }
   }
-}
-
-// Whether these people include everyone whom a ward's lines name, and anyone else with an
-// unreleased edit of those entries.
-pub spec fn has_authors(people: [Person], layers: Layers, ward: Name, live: Release) -> Bool {
-  every drug: Name {
-    if is_kept_out(layers, ward, drug, live) {
-      people.has(layers.wards[ward][drug].author)
-        and makers.has_authors(people, layers.unreleased(:ward(ward), drug, live))
-    }
-  }
-}
-
-pub fn authors(layers: Layers, ward: Name, live: Release) -> List<Person> {
-  claim has_authors(result, layers, ward, live)
-
-  var people = List<Person>()
-  listed = by_ward(layers, ward, live)
-  for index, own in listed {
-    invariant every done in listed[..index] {
-      people.has(done.author)
-        and makers.has_authors(people, layers.unreleased(:ward(ward), done.drug, live))
-    }
-
-    add_person(edit people, own.author)
-    makers.add_authors(edit people, layers.unreleased(:ward(ward), own.drug, live))
-  }
-
-  people
 }
 
 // After an edit, a wider entry is listed if it was before, or if the edit changed the shared one.

@@ -1,0 +1,153 @@
+// The terms for claims about a change's editors. They share no code with editors.stet, which they
+// check, and which explains "recent" and "unreleased".
+import ./changes { Person }
+import ./kept_out
+import ./layers { Layers }
+import ./limits { Name }
+import ./releases { Release }
+import ./tables { Entry, Layer, Revision }
+
+// Whether an edit left alone both a ward's own entries and the shared ones that it inherits.
+pub spec fn is_untouched(was: Layers, now: Layers, ward: Name) -> Bool {
+  was.wards.get(ward) == now.wards.get(ward) and every drug, entry in now.common {
+    if now.inherits(ward, drug) { was.common.get(drug) == entry }
+  }
+}
+
+pub spec fn has_authors(editors: [Person], revisions: [Revision]) -> Bool {
+  every revision in revisions { editors.has(revision.author) }
+}
+
+// Whether everyone is named who has a recent edit of an entry behind one of the ward's differences.
+pub spec fn has_recent_authors(
+  is_named: fn(Person) -> Bool,
+  layers: Layers,
+  ward: Name,
+  live: Release,
+) -> Bool {
+  overrides = layers.wards.get(ward) else return true
+  drafted = live.edit_number_of(ward)
+  every drug: Name {
+    if tables.limits_for(layers.common, overrides, drug) != live.limits_of(ward, drug) {
+      is_named_if_recent(overrides.get(drug), drafted, is_named)
+        and if live.wards.has(ward) and overrides.get(drug)?.limits is none {
+          is_named_if_recent(layers.common.get(drug), drafted, is_named)
+        }
+    }
+  }
+}
+
+pub spec fn is_named_if_recent(entry: Entry?, drafted: Int, is_named: fn(Person) -> Bool) -> Bool {
+  if entry is some(found) and found.edit_number > drafted { is_named(found.author) }
+}
+
+// Whether the editors include everyone with an unreleased edit of the shared entries that an edit
+// brings into a ward's change, by adding the ward or removing an override.
+pub spec fn has_inherited_authors(
+  editors: [Person],
+  was: Layers,
+  now: Layers,
+  ward: Name,
+  live: Release,
+) -> Bool {
+  every drug, entry in now.common {
+    if not was.inherits(ward, drug) and is_in_change(drug, entry, now, ward, live) {
+      has_authors(editors, now.unreleased(:common, drug, live))
+    }
+  }
+}
+
+// Whether a ward inherits this shared entry, and doesn't have it live.
+spec fn is_in_change(drug: Name, entry: Entry, layers: Layers, ward: Name, live: Release) -> Bool {
+  layers.inherits(ward, drug)
+    and not (live.wards.has(ward) and entry.limits == live.limits_of(ward, drug))
+}
+
+// Whether the editors include everyone whose unreleased edit a new shared edit has replaced, if
+// theirs is newer than the ward's live table too.
+pub spec fn has_replaced_authors(
+  editors: [Person],
+  was: Layers,
+  now: Layers,
+  ward: Name,
+  live: Release,
+) -> Bool {
+  every drug, entry in now.common {
+    if was.common.get(drug) != entry and is_in_change(drug, entry, now, ward, live) {
+      every revision in entry.replaced {
+        if revision.edit_number > live.edit_number_of(ward) { editors.has(revision.author) }
+      }
+    }
+  }
+}
+
+// Whether a copy's editors include everyone with an unreleased edit of the original's own entries.
+pub spec fn has_copied_authors(
+  editors: [Person],
+  layers: Layers,
+  from: Name,
+  live: Release,
+) -> Bool {
+  every drug: Name {
+    has_authors(editors, layers.unreleased(:ward(from), drug, live))
+  }
+}
+
+// Whether the editors include everyone whom a ward's kept-out lines name, and anyone else with an
+// unreleased edit of those entries.
+pub spec fn has_kept_out_authors(
+  editors: [Person],
+  layers: Layers,
+  ward: Name,
+  live: Release,
+) -> Bool {
+  every drug: Name {
+    if kept_out.is_kept_out(layers, ward, drug, live) {
+      editors.has(layers.wards[ward][drug].author)
+        and has_authors(editors, layers.unreleased(:ward(ward), drug, live))
+    }
+  }
+}
+
+// The rest describe the harm that those groups are there to prevent, in terms of their own.
+
+// Like `has_inherited_authors`, but it doesn't trust `Layers.unreleased`. It covers the entries
+// that are newer than every live table, whose edits can't have been released.
+pub spec fn has_surely_unreleased_authors(
+  editors: [Person],
+  was: Layers,
+  now: Layers,
+  ward: Name,
+  live: Release,
+) -> Bool {
+  every drug, entry in now.common {
+    if now.inherits(ward, drug)
+        and not was.inherits(ward, drug)
+        and not (live.wards.has(ward) and entry.limits == live.limits_of(ward, drug))
+        and every other, _ in live.wards { entry.edit_number > live.edit_number_of(other) } {
+      has_authors(editors, entry.revisions())
+    }
+  }
+}
+
+// Whether each of a ward's differences from its live table would be just the same, whatever stood
+// in place of the entries that this person has set or unset since that table was drafted. If the
+// ward has no live table, that covers its own entries only.
+pub spec fn is_bystander(person: Person, layers: Layers, ward: Name, live: Release) -> Bool {
+  overrides = layers.wards.get(ward) else return true
+  drafted = live.edit_number_of(ward)
+  every drug: Name, other_common: Layer, other_overrides: Layer {
+    proposed = tables.limits_for(layers.common, overrides, drug)
+    wrote_common = live.wards.has(ward) and wrote_after(person, layers.common.get(drug), drafted)
+    wrote_override = wrote_after(person, overrides.get(drug), drafted)
+    if proposed != live.limits_of(ward, drug)
+        and (wrote_common or other_common.get(drug) == layers.common.get(drug))
+        and (wrote_override or other_overrides.get(drug) == overrides.get(drug)) {
+      tables.limits_for(other_common, other_overrides, drug) == proposed
+    }
+  }
+}
+
+spec fn wrote_after(person: Person, entry: Entry?, edit_number: Int) -> Bool {
+  entry is some(found) and found.author.uid == person.uid and found.edit_number > edit_number
+}

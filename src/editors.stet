@@ -1,0 +1,170 @@
+// Who becomes an editor of a ward's change, and so may not approve it.
+//
+// An entry has *authors*, who set or unset it, and a change has *editors*. Whoever changes a ward's
+// table is an editor. That isn't enough, since an edit can leave the table as it is, and yet be all
+// that makes it differ from the live one later. So the authors of two kinds of edit count too:
+// - An entry's last edit is *recent* for a ward if it's newer than that ward's live table.
+// - Any edit, even one that has been replaced, is *unreleased* until some ward has gone live with
+//   it (`Layers.unreleased`). So a shared edit can be released, and still be recent for other
+//   wards.
+//
+// Each function named `…_authors` finds one group. editor_rules.stet says what each has to find.
+import ./changes { Person, add_person }
+import ./editor_rules as rules
+import ./kept_out
+import ./layers { Layers }
+import ./limits { Name }
+import ./releases { Release }
+import ./tables { Entry, Layer, Revision }
+
+// Returns whether an edit wrote one of a ward's own entries, or a shared one that it inherits.
+pub fn is_reached(was: Layers, now: Layers, ward: Name) -> Bool {
+  claim result == not rules.is_untouched(was, now, ward)
+
+  was.wards.get(ward) != now.wards.get(ward)
+    or now.common.any((drug, entry) => was.common.get(drug) != entry and now.inherits(ward, drug))
+}
+
+// Returns the editors that a ward's change gains from any edit that reaches it.
+pub fn after_edit(was: Layers, now: Layers, ward: Name, live: Release) -> List<Person> {
+  claim rules.has_recent_authors(author => result.has(author), now, ward, live)
+  claim rules.has_inherited_authors(result, was, now, ward, live)
+  claim rules.has_replaced_authors(result, was, now, ward, live)
+
+  recent_authors(now, ward, live)
+    + inherited_authors(was, now, ward, live)
+    + replaced_authors(was, now, ward, live)
+}
+
+// Those with a recent edit of an entry behind one of the ward's differences from its live table. If
+// it has no live table, its shared entries are left to `inherited_authors`.
+pub fn recent_authors(layers: Layers, ward: Name, live: Release) -> List<Person> {
+  claim rules.has_recent_authors(author => result.has(author), layers, ward, live)
+
+  var authors = List<Person>()
+  overrides = layers.wards.get(ward) else return authors
+  drafted = live.edit_number_of(ward)
+  for drug, entry in overrides {
+    invariant every name: Name {
+      if not _rest.has(name) and differs(layers.common, overrides, ward, name, live) {
+        rules.is_named_if_recent(overrides.get(name), drafted, author => authors.has(author))
+      }
+    }
+
+    if entry.edit_number > drafted and differs(layers.common, overrides, ward, drug, live) {
+      add_person(edit authors, entry.author)
+    }
+  }
+
+  if not live.wards.has(ward) { return authors }
+  for drug, entry in layers.common {
+    invariant every name: Name {
+      if differs(layers.common, overrides, ward, name, live) {
+        rules.is_named_if_recent(overrides.get(name), drafted, author => authors.has(author))
+          and if not _rest.has(name) and layers.inherits(ward, name) {
+            rules.is_named_if_recent(
+              layers.common.get(name),
+              drafted,
+              author => authors.has(author),
+            )
+          }
+      }
+    }
+
+    if entry.edit_number > drafted
+        and layers.inherits(ward, drug)
+        and differs(layers.common, overrides, ward, drug, live) {
+      add_person(edit authors, entry.author)
+    }
+  }
+
+  authors
+}
+
+// Those with an unreleased edit of a shared entry that the ward has just begun to inherit, because
+// it's new or has lost its override. If released edits counted too, in time nobody could approve a
+// new ward.
+fn inherited_authors(was: Layers, now: Layers, ward: Name, live: Release) -> List<Person> {
+  claim rules.has_inherited_authors(result, was, now, ward, live)
+
+  var authors = List<Person>()
+  for drug, entry in now.common {
+    if not was.inherits(ward, drug) and inherits_difference(now, ward, drug, entry, live) {
+      add_authors(edit authors, now.unreleased(:common, drug, live))
+    }
+  }
+
+  authors
+}
+
+// Those whose unreleased edit of a shared entry has just been replaced, if theirs is newer than the
+// ward's live table too.
+fn replaced_authors(was: Layers, now: Layers, ward: Name, live: Release) -> List<Person> {
+  claim rules.has_replaced_authors(result, was, now, ward, live)
+
+  var authors = List<Person>()
+  drafted = live.edit_number_of(ward)
+  for drug, entry in now.common {
+    if entry.replaced.is_empty() or was.common.get(drug) == entry { continue }
+    if inherits_difference(now, ward, drug, entry, live) {
+      add_authors(edit authors, entry.replaced.filter(revision => revision.edit_number > drafted))
+    }
+  }
+
+  authors
+}
+
+// Those with an unreleased edit of the own entries of a ward that's being copied.
+pub fn copied_authors(layers: Layers, from: Name, live: Release) -> List<Person> {
+  claim rules.has_copied_authors(result, layers, from, live)
+
+  var authors = List<Person>()
+  overrides = layers.wards.get(from) else return authors
+  for drug, _ in overrides {
+    add_authors(edit authors, layers.unreleased(:ward(from), drug, live))
+  }
+
+  authors
+}
+
+// Those whom the ward's kept-out lines name, and those with an unreleased edit of the same entries.
+pub fn kept_out_authors(layers: Layers, ward: Name, live: Release) -> List<Person> {
+  claim rules.has_kept_out_authors(result, layers, ward, live)
+
+  var authors = List<Person>()
+  lines = kept_out.by_ward(layers, ward, live)
+  for index, line in lines {
+    invariant every done in lines[..index] {
+      authors.has(done.author)
+        and rules.has_authors(authors, layers.unreleased(:ward(ward), done.drug, live))
+    }
+
+    add_person(edit authors, line.author)
+    add_authors(edit authors, layers.unreleased(:ward(ward), line.drug, live))
+  }
+
+  authors
+}
+
+fn add_authors(edit authors: List<Person>, revisions: [Revision]) {
+  claim (old authors).is_prefix_of(authors)
+  claim rules.has_authors(authors, revisions)
+
+  for revision in revisions { add_person(edit authors, revision.author) }
+}
+
+// Returns whether a ward inherits this shared entry, and doesn't have its values live.
+fn inherits_difference(
+  layers: Layers,
+  ward: Name,
+  drug: Name,
+  entry: Entry,
+  live: Release,
+) -> Bool {
+  layers.inherits(ward, drug)
+    and (not live.wards.has(ward) or entry.limits != live.limits_of(ward, drug))
+}
+
+fn differs(common: Layer, overrides: Layer, ward: Name, drug: Name, live: Release) -> Bool {
+  (overrides.get(drug)?.limits else common.get(drug)?.limits) != live.limits_of(ward, drug)
+}
