@@ -25,6 +25,15 @@ pub fn add_person(edit people: List<Person>, person: Person) {
   people.push_unique(person)
 }
 
+pub fn add_people(edit people: List<Person>, more: [Person]) {
+  claim (old people).is_prefix_of(people)
+  claim every person: Person {
+    people.has(person) == (more.has(person) or (old people).has(person))
+  }
+
+  for person in more { add_person(edit people, person) }
+}
+
 pub data Proposal {
   ward: Name,
   edit_number: Int,   // of the latest edit that changed the ward's table

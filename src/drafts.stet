@@ -1,12 +1,12 @@
 // The tables as they're being edited, with a change for each ward whose table isn't the live one.
 import json { Json }
-import ./changes { Approval, Approved, Change, Person, Proposal, add_person }
+import ./changes { Approval, Approved, Change, Person, Proposal, add_people }
 import ./editor_rules as rules
 import ./editors
 import ./layers { BadEdit, Edit, Layers }
 import ./limits { Name }
 import ./releases { Release }
-import ./sheets { Sheet }
+import ./sheets { Sheet, Table }
 import ./tables
 
 pub type Draft {
@@ -100,6 +100,15 @@ spec fn names_kept_out_authors(
   }
 }
 
+// Whether a copy's change, if it has one, names everyone whom it has to take from the original.
+spec fn Draft.passes_on_editors(self, from: Name, copied: Change?, live: Release) -> Bool {
+  change = copied else return true
+  rules.has_copied_authors(change.proposal.editors, @layers, from, live)
+    and if @pending.get(from) is some(original) {
+      every editor in original.proposal.editors { change.proposal.editors.has(editor) }
+    }
+}
+
 spec fn keeps_editors(was: Change?, now: Change?) -> Bool {
   if was is some(before) and now is some(after) {
     before.proposal.editors.is_prefix_of(after.proposal.editors)
@@ -155,11 +164,8 @@ pub fn Draft.apply(edit self, action: Edit, editor: Person, live: Release) {
   }
 
   // Nobody can approve a copy of their own unreleased entry, or of a change that they've edited.
-  claim if succeeds and action is :copy_ward(from, new) and @pending.get(new) is some(change) {
-    rules.has_copied_authors(change.proposal.editors, old @layers, from, live)
-      and if (old @pending).get(from) is some(original) {
-        every person in original.proposal.editors { change.proposal.editors.has(person) }
-      }
+  claim if succeeds and action is :copy_ward(from, new) {
+    (old self).passes_on_editors(from, @pending.get(new), live)
   }
 
   // Each table that it changes is put up for approval, unless it's now the live one.
@@ -194,7 +200,7 @@ pub fn Draft.apply(edit self, action: Edit, editor: Person, live: Release) {
   edited.apply(action, editor, @edit_count + 1, live)
 
   var pending = Map<Name, Change>()
-  for ward, _ in edited.wards {
+  for ward, overrides in edited.wards {
     invariant every name: Name {
       if not edited.wards.has(name) or _rest.has(name) {
         not pending.has(name)
@@ -221,102 +227,78 @@ pub fn Draft.apply(edit self, action: Edit, editor: Person, live: Release) {
         or names_kept_out_authors(pending.get(name), edited, name, live)
     }
 
-    invariant if action is :copy_ward(from, new) and pending.get(new) is some(change) {
-      every person in @copied_editors(from, live) { change.proposal.editors.has(person) }
+    invariant if action is :copy_ward(from, new) {
+      @passes_on_editors(from, pending.get(new), live)
     }
 
-    copied = if action is :copy_ward(from, new) and new == ward {
-      @copied_editors(from, live)
+    rows = tables.effective(edited.common, overrides)
+    change = if @layers.table_of(ward) == rows {
+      @kept_change(edited, ward, live)
     } else {
-      []
+      @new_change(action, editor, edited, ward, rows, live)
     }
 
-    if @change_after(edited, ward, editor, copied, live) is some(change) { pending[ward] = change }
+    if change is some(waiting) { pending[ward] = waiting }
   }
 
   self = Draft { edit_count: @edit_count + 1, layers: edited, pending }
 }
 
-// A copy's entries are in its maker's name, so only its change records these people.
-fn Draft.copied_editors(self, from: Name, live: Release) -> List<Person> {
-  editors.copied_authors(@layers, from, live) + (@pending.get(from)?.proposal.editors else [])
-}
-
-// Returns a ward's change once the layers have been edited, or none if its table is the live one.
-fn Draft.change_after(
-  self,
-  edited: Layers,
-  ward: Name,
-  editor: Person,
-  copied_editors: [Person],
-  live: Release,
-) -> Change? {
-  claim if succeeds {
-    if same_table(@layers, edited, ward) {
-      is_kept(@pending.get(ward), result)
-    } else {
-      is_fresh(result, editor)
-    }
-  }
-
-  claim if succeeds and result is some(change) { change.proposal.ward == ward }
-  claim if succeeds and edited.wards.has(ward) and not same_table(@layers, edited, ward) {
-    is_change_for(result, edited, ward, live)
-  }
-
+// Returns the change, if any, of a ward whose table an edit has left as it was.
+fn Draft.kept_change(self, edited: Layers, ward: Name, live: Release) -> Change? {
+  proved require same_table(@layers, edited, ward)
+  claim if succeeds { is_kept(@pending.get(ward), result) }
+  claim if succeeds { names_authors(result, @layers, edited, ward, live) }
   claim if fails reason {
     reason is :approver_would_be_editor(named, person)
       and named == ward
-      and same_table(@layers, edited, ward)
       and has_approved(person, @pending.get(ward))
   }
 
-  claim if succeeds { keeps_editors(@pending.get(ward), result) }
-  claim if succeeds { names_authors(result, @layers, edited, ward, live) }
-  claim if succeeds and not same_table(@layers, edited, ward) {
-    names_kept_out_authors(result, edited, ward, live)
-  }
-
-  claim if succeeds and not same_table(@layers, edited, ward) and result is some(change) {
-    every person: Person {
-      if copied_editors.has(person) { change.proposal.editors.has(person) }
-    }
-  }
-
-  now = try edited.table_of(ward)
-  is_same = @layers.table_of(ward) == now
-  if is_same and not @pending.has(ward) { return none }
+  var change = copy try @pending.get(ward)
 
   // An edit that doesn't reach a ward adds no editor, even one that an earlier version left out.
-  if is_same and not editors.is_reached(@layers, edited, ward) {
-    proof untouched_names_authors(@pending[ward], @layers, edited, ward, live)
-    return @pending[ward]
+  if not editors.is_reached(@layers, edited, ward) {
+    proof untouched_names_authors(change, @layers, edited, ward, live)
+    return change
   }
 
-  authors = editors.after_edit(@layers, edited, ward, live) + copied_editors
-  if is_same {
-    // This edit may not void an approval, so it's refused if it would make one unfair.
-    var kept = copy @pending[ward]
-    kept.add_editors(authors) catch e { fail BadEdit.approver_would_be_editor(ward, e.person) }
-    return kept
-  }
+  // This edit may not void an approval, so it's refused if it would make one unfair.
+  joining = editors.of_entries(@layers, edited, ward, live)
+  change.add_editors(joining) catch e { fail BadEdit.approver_would_be_editor(ward, e.person) }
+  change
+}
 
-  if live.wards.get(ward) is some(approved) and approved.sheet.rows == now { return none }
+// Returns the change that puts up a ward's new `rows` for approval, or none if they're live
+// already.
+fn Draft.new_change(
+  self,
+  action: Edit,
+  editor: Person,
+  edited: Layers,
+  ward: Name,
+  take rows: Table,
+  live: Release,
+) -> Change? {
+  proved require edited.wards.get(ward) is some(overrides)
+    and identical(rows, tables.effective(edited.common, overrides))
+  claim is_fresh(result, editor) and is_change_for(result, edited, ward, live)
+  claim if result is some(change) { change.proposal.ward == ward }
+  claim keeps_editors(@pending.get(ward), result)
+  claim names_authors(result, @layers, edited, ward, live)
+  claim names_kept_out_authors(result, edited, ward, live)
+  claim if action is :copy_ward(from, _) { @passes_on_editors(from, result, live) }
+
+  if live.wards.get(ward) is some(approved) and approved.sheet.rows == rows { return none }
   var named = copy @pending.get(ward)?.proposal.editors else []
-  people = authors + [editor] + editors.kept_out_authors(edited, ward, live)
-  for index, person in people {
-    invariant every added in people[..index] { named.has(added) }
-
-    add_person(edit named, person)
-  }
-
-  prove every person: Person {
-    if people.has(person) { named.has(person) }
-  }
-
-  contents = Sheet(now).digest
-  replaces = live.digest_of(ward)
-  Change(Proposal { ward, edit_number: @edit_count + 1, replaces, contents, editors: named })
+  add_people(edit named, editors.of_new_table(self, action, editor, edited, ward, live))
+  Change(Proposal {
+    ward,
+    edit_number: @edit_count + 1,
+    replaces: live.digest_of(ward),
+    contents: Sheet(rows).digest,
+    editors: named,
+  })
 }
 
 pub data NothingPending { ward: Name }

@@ -4,15 +4,15 @@
 // table is an editor. That isn't enough, since an edit can leave the table as it is, and yet be all
 // that makes it differ from the live one later. So the authors of two kinds of edit count too:
 // - An entry's last edit is *recent* for a ward if it's newer than that ward's live table.
-// - Any edit, even one that has been replaced, is *unreleased* until some ward has gone live with
-//   it (`Layers.unreleased`). So a shared edit can be released, and still be recent for other
-//   wards.
+// - Any edit, even a replaced one, is *unreleased* until some ward has gone live with it, as
+//   `Layers.unreleased` decides. A released shared edit can still be recent for other wards.
 //
 // Each function named `…_authors` finds one group. editor_rules.stet says what each has to find.
 import ./changes { Person, add_person }
+import ./drafts { Draft }
 import ./editor_rules as rules
 import ./kept_out
-import ./layers { Layers }
+import ./layers { Edit, Layers }
 import ./limits { Name }
 import ./releases { Release }
 import ./tables { Entry, Layer, Revision }
@@ -25,8 +25,8 @@ pub fn is_reached(was: Layers, now: Layers, ward: Name) -> Bool {
     or now.common.any((drug, entry) => was.common.get(drug) != entry and now.inherits(ward, drug))
 }
 
-// Returns the editors that a ward's change gains from any edit that reaches it.
-pub fn after_edit(was: Layers, now: Layers, ward: Name, live: Release) -> List<Person> {
+// Returns those who join a ward's change after any edit that reaches it, even if its table stays.
+pub fn of_entries(was: Layers, now: Layers, ward: Name, live: Release) -> List<Person> {
   claim rules.has_recent_authors(author => result.has(author), now, ward, live)
   claim rules.has_inherited_authors(result, was, now, ward, live)
   claim rules.has_replaced_authors(result, was, now, ward, live)
@@ -34,6 +34,26 @@ pub fn after_edit(was: Layers, now: Layers, ward: Name, live: Release) -> List<P
   recent_authors(now, ward, live)
     + inherited_authors(was, now, ward, live)
     + replaced_authors(was, now, ward, live)
+}
+
+// Returns those who join a ward's change when an edit gives it another table, in the order in which
+// they're shown. `was` is the draft before that edit.
+pub fn of_new_table(
+  was: Draft,
+  action: Edit,
+  editor: Person,
+  now: Layers,
+  ward: Name,
+  live: Release,
+) -> List<Person> {
+  copied = if action is :copy_ward(from, _) { of_original(was, from, live) } else { [] }
+  of_entries(was.layers, now, ward, live) + copied + [editor] + kept_out_authors(now, ward, live)
+}
+
+// Returns those whom a copy takes from its original. Its entries are in the name of whoever made
+// it, so only its change records these people, and has to pass them on to any copy of the copy.
+fn of_original(draft: Draft, from: Name, live: Release) -> List<Person> {
+  copied_authors(draft.layers, from, live) + (draft.pending.get(from)?.proposal.editors else [])
 }
 
 // Those with a recent edit of an entry behind one of the ward's differences from its live table. If
@@ -115,7 +135,7 @@ fn replaced_authors(was: Layers, now: Layers, ward: Name, live: Release) -> List
 }
 
 // Those with an unreleased edit of the own entries of a ward that's being copied.
-pub fn copied_authors(layers: Layers, from: Name, live: Release) -> List<Person> {
+fn copied_authors(layers: Layers, from: Name, live: Release) -> List<Person> {
   claim rules.has_copied_authors(result, layers, from, live)
 
   var authors = List<Person>()
@@ -128,7 +148,7 @@ pub fn copied_authors(layers: Layers, from: Name, live: Release) -> List<Person>
 }
 
 // Those whom the ward's kept-out lines name, and those with an unreleased edit of the same entries.
-pub fn kept_out_authors(layers: Layers, ward: Name, live: Release) -> List<Person> {
+fn kept_out_authors(layers: Layers, ward: Name, live: Release) -> List<Person> {
   claim rules.has_kept_out_authors(result, layers, ward, live)
 
   var authors = List<Person>()
