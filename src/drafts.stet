@@ -1,6 +1,6 @@
 // The tables as they're being edited, with a change for each ward whose table isn't the live one.
 import json { Json }
-import ./changes { Approval, Approved, Change, Person, Proposal, add_people }
+import ./changes { Approval, Approved, Change, Person, Proposal }
 import ./editor_rules as rules
 import ./editors
 import ./layers { BadEdit, Edit, Layers }
@@ -46,8 +46,15 @@ spec fn is_kept(was: Change?, now: Change?) -> Bool {
     and before.proposal.editors.is_prefix_of(after.proposal.editors)
 }
 
-// Whether a ward's change, if it has one, names everyone whose entries are behind it after an edit.
-// If the edit didn't reach the ward, it names them as well as it did before.
+// Whether a ward's change, if it has one, names its recent authors at least by user ID.
+spec fn names_recent_user_ids(change: Change?, entries: Layers, ward: Name, live: Release) -> Bool {
+  if change is some(found) {
+    rules.has_recent_user_ids(found.proposal.editors, entries, ward, live)
+  }
+}
+
+// Whether a ward's change, if it has one, names the very accounts whose entries are behind it after
+// an edit.
 spec fn names_authors(
   change: Change?,
   was: Layers,
@@ -55,37 +62,11 @@ spec fn names_authors(
   ward: Name,
   live: Release,
 ) -> Bool {
-  found = change else return true
-  editors = found.proposal.editors
-  has_recent = if same_table(was, now, ward) and rules.is_untouched(was, now, ward) {
-    if rules.has_recent_authors(
-      author => found.proposal.names_user_id_of(author),
-      was,
-      ward,
-      live,
-    ) {
-      rules.has_recent_authors(author => found.proposal.names_user_id_of(author), now, ward, live)
-    }
-  } else {
-    rules.has_recent_authors(author => editors.has(author), now, ward, live)
-  }
-
-  has_recent
-    and rules.has_inherited_authors(editors, was, now, ward, live)
-    and rules.has_replaced_authors(editors, was, now, ward, live)
-}
-
-proof fn untouched_names_authors(
-  change: Change,
-  was: Layers,
-  now: Layers,
-  ward: Name,
-  live: Release,
-) {
-  require same_table(was, now, ward) and rules.is_untouched(was, now, ward)
-  claim names_authors(change, was, now, ward, live)
-
-  prove every drug: Name { was.wards[ward].get(drug) == now.wards[ward].get(drug) }
+  named = change?.proposal.editors else return true
+  is_left_alone = same_table(was, now, ward) and rules.is_untouched(was, now, ward)
+  (is_left_alone or rules.has_recent_authors(named, now, ward, live))
+    and rules.has_inherited_authors(named, was, now, ward, live)
+    and rules.has_replaced_authors(named, was, now, ward, live)
 }
 
 // Whether a ward's change, if it has one, names everyone who's behind what that ward keeps out.
@@ -102,11 +83,9 @@ spec fn names_kept_out_authors(
 
 // Whether a copy's change, if it has one, names everyone whom it has to take from the original.
 spec fn Draft.passes_on_editors(self, from: Name, copied: Change?, live: Release) -> Bool {
-  change = copied else return true
-  rules.has_copied_authors(change.proposal.editors, @layers, from, live)
-    and if @pending.get(from) is some(original) {
-      every editor in original.proposal.editors { change.proposal.editors.has(editor) }
-    }
+  if copied is some(change) {
+    rules.has_editors_of_original(change.proposal.editors, self, from, live)
+  }
 }
 
 spec fn keeps_editors(was: Change?, now: Change?) -> Bool {
@@ -120,6 +99,13 @@ spec fn has_approved(person: Person, change: Change?) -> Bool {
 }
 
 pub fn Draft.apply(edit self, action: Edit, editor: Person, live: Release) {
+  proved require @has_every_editor(live)  // Loading a draft makes sure of this.
+
+  // After any edit, every change names its recent authors, at least by user ID.
+  claim every ward, change in @pending {
+    rules.has_recent_user_ids(change.proposal.editors, @layers, ward, live)
+  }
+
   // An edit voids the approvals of every ward whose table it changes, and of no other ward.
   claim if succeeds {
     every ward: Name {
@@ -216,6 +202,8 @@ pub fn Draft.apply(edit self, action: Edit, editor: Person, live: Release) {
         and names_authors(pending.get(name), @layers, edited, name, live)
     }
 
+    invariant every name: Name { names_recent_user_ids(pending.get(name), edited, name, live) }
+
     invariant every name: Name {
       if edited.wards.has(name) and not _rest.has(name) and not same_table(@layers, edited, name) {
         is_change_for(pending.get(name), edited, name, live)
@@ -247,6 +235,8 @@ pub fn Draft.apply(edit self, action: Edit, editor: Person, live: Release) {
 // Returns the change, if any, of a ward whose table an edit has left as it was.
 fn Draft.kept_change(self, edited: Layers, ward: Name, live: Release) -> Change? {
   proved require same_table(@layers, edited, ward)
+  proved require names_recent_user_ids(@pending.get(ward), @layers, ward, live)
+  claim if succeeds { names_recent_user_ids(result, edited, ward, live) }
   claim if succeeds { is_kept(@pending.get(ward), result) }
   claim if succeeds { names_authors(result, @layers, edited, ward, live) }
   claim if fails reason {
@@ -259,7 +249,10 @@ fn Draft.kept_change(self, edited: Layers, ward: Name, live: Release) -> Change?
 
   // An edit that doesn't reach a ward adds no editor, even one that an earlier version left out.
   if not editors.is_reached(@layers, edited, ward) {
-    proof untouched_names_authors(change, @layers, edited, ward, live)
+    prove every drug: Name {
+      @layers.wards[ward].get(drug) == edited.wards[ward].get(drug)
+    }
+
     return change
   }
 
@@ -285,19 +278,18 @@ fn Draft.new_change(
   claim is_fresh(result, editor) and is_change_for(result, edited, ward, live)
   claim if result is some(change) { change.proposal.ward == ward }
   claim keeps_editors(@pending.get(ward), result)
+  claim names_recent_user_ids(result, edited, ward, live)
   claim names_authors(result, @layers, edited, ward, live)
   claim names_kept_out_authors(result, edited, ward, live)
   claim if action is :copy_ward(from, _) { @passes_on_editors(from, result, live) }
 
   if live.wards.get(ward) is some(approved) and approved.sheet.rows == rows { return none }
-  var named = copy @pending.get(ward)?.proposal.editors else []
-  add_people(edit named, editors.of_new_table(self, action, editor, edited, ward, live))
   Change(Proposal {
     ward,
     edit_number: @edit_count + 1,
     replaces: live.digest_of(ward),
     contents: Sheet(rows).digest,
-    editors: named,
+    editors: editors.of_new_table(self, action, editor, edited, ward, live),
   })
 }
 
@@ -410,12 +402,7 @@ spec fn is_change_for(pending: Change?, entries: Layers, ward: Name, live: Relea
 pub spec fn Draft.has_every_editor(self, live: Release) -> Bool {
   (every ward, _ in @layers.wards { live.edit_number_of(ward) <= @edit_count })
     and every ward, change in @pending {
-      rules.has_recent_authors(
-        author => change.proposal.names_user_id_of(author),
-        @layers,
-        ward,
-        live,
-      )
+      rules.has_recent_user_ids(change.proposal.editors, @layers, ward, live)
     }
 }
 

@@ -1,6 +1,7 @@
 // The terms for claims about a change's editors. They share no code with editors.stet, which they
 // check, and which explains "recent" and "unreleased".
 import ./changes { Person }
+import ./drafts { Draft }
 import ./kept_out
 import ./layers { Layers }
 import ./limits { Name }
@@ -18,8 +19,33 @@ pub spec fn has_authors(editors: [Person], revisions: [Revision]) -> Bool {
   every revision in revisions { editors.has(revision.author) }
 }
 
-// Whether everyone is named who has a recent edit of an entry behind one of the ward's differences.
+// Whether the editors include the very account of each of a ward's recent authors.
 pub spec fn has_recent_authors(
+  editors: [Person],
+  layers: Layers,
+  ward: Name,
+  live: Release,
+) -> Bool {
+  every_recent_author(author => editors.has(author), layers, ward, live)
+}
+
+// Whether they include at least each one's user ID, which is all that an older store guarantees.
+pub spec fn has_recent_user_ids(
+  editors: [Person],
+  layers: Layers,
+  ward: Name,
+  live: Release,
+) -> Bool {
+  every_recent_author(
+    author => any editor in editors { editor.uid == author.uid },
+    layers,
+    ward,
+    live,
+  )
+}
+
+// Whether everyone is named who has a recent edit of an entry behind one of the ward's differences.
+spec fn every_recent_author(
   is_named: fn(Person) -> Bool,
   layers: Layers,
   ward: Name,
@@ -91,6 +117,19 @@ pub spec fn has_copied_authors(
   every drug: Name {
     has_authors(editors, layers.unreleased(:ward(from), drug, live))
   }
+}
+
+// Whether they include both those authors, and the editors of any change that the original has.
+pub spec fn has_editors_of_original(
+  editors: [Person],
+  draft: Draft,
+  from: Name,
+  live: Release,
+) -> Bool {
+  has_copied_authors(editors, draft.layers, from, live)
+    and if draft.pending.get(from) is some(original) {
+      every editor in original.proposal.editors { editors.has(editor) }
+    }
 }
 
 // Whether the editors include everyone whom a ward's kept-out lines name, and anyone else with an

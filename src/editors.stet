@@ -8,7 +8,7 @@
 //   `Layers.unreleased` decides. A released shared edit can still be recent for other wards.
 //
 // Each function named `…_authors` finds one group. editor_rules.stet says what each has to find.
-import ./changes { Person, add_person }
+import ./changes { Person, add_people, add_person }
 import ./drafts { Draft }
 import ./editor_rules as rules
 import ./kept_out
@@ -27,7 +27,7 @@ pub fn is_reached(was: Layers, now: Layers, ward: Name) -> Bool {
 
 // Returns those who join a ward's change after any edit that reaches it, even if its table stays.
 pub fn of_entries(was: Layers, now: Layers, ward: Name, live: Release) -> List<Person> {
-  claim rules.has_recent_authors(author => result.has(author), now, ward, live)
+  claim rules.has_recent_authors(result, now, ward, live)
   claim rules.has_inherited_authors(result, was, now, ward, live)
   claim rules.has_replaced_authors(result, was, now, ward, live)
 
@@ -36,30 +36,47 @@ pub fn of_entries(was: Layers, now: Layers, ward: Name, live: Release) -> List<P
     + replaced_authors(was, now, ward, live)
 }
 
-// Returns those who join a ward's change when an edit gives it another table, in the order in which
-// they're shown. `was` is the draft before that edit.
+// Returns all the editors of a ward's change when an edit gives it another table, in the order in
+// which they're shown. `draft` is from before that edit.
 pub fn of_new_table(
-  was: Draft,
+  draft: Draft,
   action: Edit,
   editor: Person,
   now: Layers,
   ward: Name,
   live: Release,
 ) -> List<Person> {
-  copied = if action is :copy_ward(from, _) { of_original(was, from, live) } else { [] }
-  of_entries(was.layers, now, ward, live) + copied + [editor] + kept_out_authors(now, ward, live)
+  claim if draft.pending.get(ward) is some(change) { change.proposal.editors.is_prefix_of(result) }
+  claim rules.has_recent_authors(result, now, ward, live)
+  claim rules.has_inherited_authors(result, draft.layers, now, ward, live)
+  claim rules.has_replaced_authors(result, draft.layers, now, ward, live)
+  claim if action is :copy_ward(from, _) {
+    rules.has_editors_of_original(result, draft, from, live)
+  }
+
+  claim result.has(editor)
+  claim rules.has_kept_out_authors(result, now, ward, live)
+
+  var editors = copy draft.pending.get(ward)?.proposal.editors else []
+  add_people(edit editors, of_entries(draft.layers, now, ward, live))
+  if action is :copy_ward(from, _) { add_people(edit editors, of_original(draft, from, live)) }
+  add_person(edit editors, editor)
+  add_people(edit editors, kept_out_authors(now, ward, live))
+  editors
 }
 
-// Returns those whom a copy takes from its original. Its entries are in the name of whoever made
-// it, so only its change records these people, and has to pass them on to any copy of the copy.
+// Returns those whom a copy takes from its original. A copy's entries are in the name of whoever
+// made it, so only its change records these people, and passes them on if it's copied in turn.
 fn of_original(draft: Draft, from: Name, live: Release) -> List<Person> {
+  claim rules.has_editors_of_original(result, draft, from, live)
+
   copied_authors(draft.layers, from, live) + (draft.pending.get(from)?.proposal.editors else [])
 }
 
 // Those with a recent edit of an entry behind one of the ward's differences from its live table. If
 // it has no live table, its shared entries are left to `inherited_authors`.
 pub fn recent_authors(layers: Layers, ward: Name, live: Release) -> List<Person> {
-  claim rules.has_recent_authors(author => result.has(author), layers, ward, live)
+  claim rules.has_recent_authors(result, layers, ward, live)
 
   var authors = List<Person>()
   overrides = layers.wards.get(ward) else return authors
