@@ -11,7 +11,7 @@ fn identify_as(uid: Str, name: Str) -> Person {
 }
 
 test "a member of staff is whoever sudo says" {
-  expect identify_as("1001", "ann") == Person { uid: 1001, name: "ann" }
+  expect identify_as("61001", "ann") == Person { uid: 61001, name: "ann" }
 }
 
 test "root, the store's owner and a negative ID aren't people" {
@@ -19,7 +19,7 @@ test "root, the store's owner and a negative ID aren't people" {
 }
 
 test "a name can't forge a line of a review" {
-  expect identify_as("1001", each("ann\nTo approve:", "ann\u{1b}[2K")) fails Problem {
+  expect identify_as("61001", each("ann\nTo approve:", "ann\u{1b}[2K")) fails Problem {
     kind: :refused,
     ..,
   }

@@ -10,14 +10,22 @@ import server/scenarios {
 import ./changes { Person }
 import ./layers { Edit }
 import ./model { Pharmacy, Step, View }
+import ./samples
 import ./sheets
 
-// What sudo tells the program.
-const ann = "SUDO_UID=1001 SUDO_USER=ann"
-const bob = "SUDO_UID=1002 SUDO_USER=bob"
-const cy = "SUDO_UID=1003 SUDO_USER=cy"
-const dee = "SUDO_UID=1004 SUDO_USER=dee"
-const eve = "SUDO_UID=1005 SUDO_USER=eve"
+// Returns what sudo tells the program, to go before a command.
+fn sudo(person: Person) -> Text { "SUDO_UID={person.uid} SUDO_USER={person.name}" }
+
+const ann = sudo(samples.ann)
+const bob = sudo(samples.bob)
+const cy = sudo(samples.cy)
+const dee = sudo(samples.dee)
+const eve = sudo(samples.eve)
+
+// Accounts that were made again, with new user IDs. Everyone else has just one.
+const bob_again = sudo(Person { uid: 61022, name: "bob" })
+const dee_again = sudo(Person { uid: 61024, name: "dee" })
+const dee_again_renamed = sudo(Person { uid: 61024, name: "deirdre" })
 
 const header = "drug,unit,hard_min,warn_min,warn_max,hard_max\n"
 
@@ -95,7 +103,7 @@ test "only a person who came through sudo may write" with scenarios {
       == problem(1, "use your own account, and not root or the store's owner")
     expect run_command("SUDO_UID=x SUDO_USER=ann add-ward er")
       == problem(1, "SUDO_UID isn't a user ID")
-    expect run_command("SUDO_UID=1001 SUDO_USER= add-ward er")
+    expect run_command("SUDO_UID=61001 SUDO_USER= add-ward er")
       == problem(1, "SUDO_USER isn't a user's name")
     main_host().run_function(() => file_details.chown("store", 500, none))
     expect run_command("{ann} add-ward er")
@@ -295,7 +303,7 @@ test "nothing that a release rests on may be open to another account" with scena
       match each("group", "others", "owner") {
         "group" => file_details.chmod(path, 0o775)
         "others" => file_details.chmod(path, 0o757)
-        else => file_details.chown(path, 1001, none)
+        else => file_details.chown(path, samples.ann.uid, none)
       }
     })
 
@@ -315,7 +323,7 @@ test "a lock that another account could hold is refused, and not waited for" wit
       if each(0o640, 0o604, 0o620, 0o602, none) is some(mode) {
         file_details.chmod("store/lock", mode)
       } else {
-        file_details.chown("store/lock", 1001, none)
+        file_details.chown("store/lock", samples.ann.uid, none)
       }
 
       io.lock("store/lock")
@@ -582,7 +590,7 @@ test "a draft that has lost an editor, or is older than the live release, is ref
   with_second_release_ready(() => {
     saved = read_file("store/draft.json") else panic("it was saved")
     for (from, to) in [
-      (`"editors":[{"uid":1001,`, `"editors":[{"uid":1004,`),
+      (`"editors":[{"uid":61001,`, `"editors":[{"uid":61004,`),
       (`"edit_count":5`, `"edit_count":1`),
     ] {
       write_file("store/draft.json", saved.replace(from, to))
@@ -862,10 +870,8 @@ const stale_code = "that isn't the code of just those wards' current changes, so
 
 test "wards are approved together, and then released and voided one by one" with scenarios {
   with_three_wards(() => {
-    // The draft has other user IDs than the other tests do.
-    editor = "SUDO_UID=61001 SUDO_USER=ann"
     code = "1160d340235dd19ae3db62dd12bc386c53be190ae0886ba22519e0a0e7054070"
-    expect ok("SUDO_UID=61004 SUDO_USER=dee approve-all {code} nicu er icu") == """
+    expect ok("{dee} approve-all {code} nicu er icu") == """
       er: needs 1 more approval (edited by ann; approved by dee)
       icu: needs 1 more approval (edited by ann, eve; approved by dee)
       nicu: skipped, you're an editor
@@ -877,7 +883,7 @@ test "wards are approved together, and then released and voided one by one" with
       nicu: needs 1 more approval (edited by ann, dee; approved by bob)
 
       """
-    expect ok("{editor} release") == """
+    expect ok("{ann} release") == """
       Release 1 is live.
       er: published (edited by ann; approved by dee, bob)
       icu: published (edited by ann, eve; approved by dee, bob)
@@ -885,7 +891,7 @@ test "wards are approved together, and then released and voided one by one" with
       nicu: own zorvex (set by dee) overrides a shared change
 
       """
-    expect ok("{editor} import shared", "{header}zorvex,mg/h,1,2,8,12\nambrel,mL/h,0,5,40,100\n")
+    expect ok("{ann} import shared", "{header}zorvex,mg/h,1,2,8,12\nambrel,mL/h,0,5,40,100\n")
       == "Saved.\ner: changed\nicu: changed\nnicu: changed, which voids approval by bob\n"
     expect run_command("{cy} approve-all {code} er icu nicu") == problem(1, stale_code)
     expect ok("review-all") == """
@@ -1057,8 +1063,7 @@ test "approving many wards and any other command act as if one ran after the oth
 }
 
 // The program wrote this draft before it had `copy-ward`. Dee has set four entries in nicu, of
-// which bexol has the shared values, and has unset its ambrel. Ann's user ID is 61001, and Dee's is
-// 61004.
+// which bexol has the shared values, and has unset its ambrel.
 const approved_draft: [u8] = embed "samples/approved-draft.json"
 
 // icu and nicu are live, and er has one approval.
@@ -1102,9 +1107,9 @@ test "a copy has the ward's own entries, in the caller's name" with scenarios {
 test "shared changes reach a copy, and neither ward's edits reach the other" with scenarios {
   with_ward_to_copy(() => {
     _ = ok("{eve} copy-ward nicu picu")
-    expect ok("SUDO_UID=61004 SUDO_USER=dee set nicu corvane mg/h 1 2 3 4")
+    expect ok("{dee} set nicu corvane mg/h 1 2 3 4")
       == "Saved.\nnicu: changed\nNot affected: er, icu, picu\n"
-    expect ok("SUDO_UID=61001 SUDO_USER=ann set shared ambrel mL/h 0 5 40 100")
+    expect ok("{ann} set shared ambrel mL/h 0 5 40 100")
       == "Saved.\ner: changed, which voids approval by bob\nicu: changed\nnicu: changed\npicu: changed\n"
     expect ok("{eve} unset picu morbin") == "Saved.\npicu: changed\nNot affected: er, icu, nicu\n"
   })
@@ -1201,12 +1206,8 @@ test "an account that's made again is the same person" with scenarios {
     _ = ok("{dee} set nicu zorvex mg/h 1 2 8 1000")
     _ = ok("{bob} {approval_of("nicu")}")
     for (account, refusal, skip) in [
-      (
-        "SUDO_UID=1022 SUDO_USER=bob",
-        "you've already approved this change",
-        "you've already approved it",
-      ),
-      ("SUDO_UID=1024 SUDO_USER=dee", editor_refusal, "you're an editor"),
+      (bob_again, "you've already approved this change", "you've already approved it"),
+      (dee_again, editor_refusal, "you're an editor"),
     ] {
       expect_refusal("{account} {approval_of("nicu")}", refusal)
       expect_refusal("{account} {approval_of_all()}", "every ward would be skipped: nicu ({skip})")
@@ -1217,9 +1218,9 @@ test "an account that's made again is the same person" with scenarios {
 test "an editor is named once, and is known by each account that they edited with" with scenarios {
   with_nicu_live(() => {
     _ = ok("{dee} set nicu zorvex mg/h 1 2 8 1000")
-    _ = ok("SUDO_UID=1024 SUDO_USER=dee set nicu zorvex mg/h 1 2 8 100")
+    _ = ok("{dee_again} set nicu zorvex mg/h 1 2 8 100")
     expect ok("status").contains("(edited by dee)")
-    expect_refusal("SUDO_UID=1024 SUDO_USER=deirdre {approval_of("nicu")}", editor_refusal)
+    expect_refusal("{dee_again_renamed} {approval_of("nicu")}", editor_refusal)
   })
 }
 
@@ -1272,7 +1273,7 @@ test "an edit from an earlier version is remembered once it's replaced" with sce
     expect ok("{eve} set shared zorvex mg/h 1 3 8 1000") == "Saved.\n"
     expect ok("{eve} add-ward picu") == "Saved.\npicu: changed\n"
     code = "09dd7dfb6ddffe30827eaa0040faa06801b8393c36273c4bc87a7797c144417c"
-    expect_refusal("SUDO_UID=61004 SUDO_USER=dee approve picu {code}", editor_refusal)
+    expect_refusal("{dee} approve picu {code}", editor_refusal)
   })
 }
 
@@ -1283,16 +1284,15 @@ const override_draft: [u8] = embed "samples/override-draft.json"
 test "nobody signs off their own override of a tightening, however old it is" with scenarios {
   with_empty_store(() => {
     write_file("store/draft.json", override_draft)
-    editor = "SUDO_UID=61001 SUDO_USER=ann"
-    expect ok("{editor} release")
+    expect ok("{ann} release")
       == "Release 1 is live.\nnicu: published (edited by ann, dee; approved by bob, cy)\n"
-    expect ok("{editor} import shared", "{header}ambrel,mL/h,0,5,50,100\nzorvex,mg/h,1,2,4,5\n")
+    expect ok("{ann} import shared", "{header}ambrel,mL/h,0,5,50,100\nzorvex,mg/h,1,2,4,5\n")
       == "Saved.\nnicu: changed\n"
     approval = "approve nicu 4a83ba169db2d01f0dfd8fdd1ef659dfb79f9fe87e19191d4b49001c24611ce7"
-    expect_refusal("SUDO_UID=61004 SUDO_USER=dee {approval}", editor_refusal)
-    expect ok("SUDO_UID=61002 SUDO_USER=bob {approval}")
+    expect_refusal("{dee} {approval}", editor_refusal)
+    expect ok("{bob} {approval}")
       == "nicu: needs 1 more approval (edited by ann, dee; approved by bob)\n"
-    expect_refusal("SUDO_UID=61022 SUDO_USER=bob {approval}", "you've already approved this change")
+    expect_refusal("{bob_again} {approval}", "you've already approved this change")
   })
 }
 
@@ -1376,7 +1376,8 @@ test "an altered name, user ID or time in the live record is damage" with scenar
   with_second_release_ready(() => {
     path = "store/releases/000001/evidence.json"
     published = read_file(path) else panic("it was released")
-    (from, to) = each((`"bob"`, `"rob"`), (`"uid": 1002`, `"uid": 1012`), (`"at": "2`, `"at": "3`))
+    (from, to) =
+      each((`"bob"`, `"rob"`), (`"uid": 61002`, `"uid": 61012`), (`"at": "2`, `"at": "3`))
     write_file(path, published.replace(from, to))
     for command in ["verify", "status", "{ann} release"] {
       expect run_command(command)
@@ -1566,7 +1567,7 @@ fn place_of(scope: Scope) -> Text {
 // A command that isn't accepted has to be refused by a rule, and to leave the draft as it was.
 fn is_accepted(person: Person, command: Str, input: Str = "") -> Bool {
   before = read_file("store/draft.json")
-  ran = run_command("SUDO_UID={person.uid} SUDO_USER={person.name} {command}", input: input)
+  ran = run_command("{sudo(person)} {command}", input: input)
   if ran.exit_code == 0 { return true }
   expect ran.exit_code == 1 and read_file("store/draft.json") == before
   false

@@ -70,7 +70,7 @@ test "a table that isn't the approved one is found" {
 
 test "approval by the editor, or twice by one person, is found" {
   folder = written()
-  alter("evidence.json", "1003", each("1001", "1002"))
+  alter("evidence.json", "61003", each("61001", "61002"))
   expect damage_in(folder).contains("evidence.json: ")
 }
 
@@ -94,7 +94,7 @@ test "evidence that's incomplete or misplaced is found" {
 test "evidence that names no editor is found" {
   folder = written()
   compact = json.encode(json.decode_saved<Evidence>(io.read("r/evidence.json")))
-  Fs.files["r/evidence.json"] = copy compact.replace(`[{"uid":1001,"name":"ann"}]`, "[]").bytes
+  Fs.files["r/evidence.json"] = copy compact.replace(`[{"uid":61001,"name":"ann"}]`, "[]").bytes
   expect damage_in(folder).contains("must name an editor")
 }
 

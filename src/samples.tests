@@ -3,11 +3,12 @@ import ./changes { Person }
 import ./limits { Limits }
 import ./sheets { Sheet, Table }
 
-pub const ann = Person { uid: 1001, name: "ann" }
-pub const bob = Person { uid: 1002, name: "bob" }
-pub const cy = Person { uid: 1003, name: "cy" }
-pub const dee = Person { uid: 1004, name: "dee" }
-pub const eve = Person { uid: 1005, name: "eve" }
+// These are also their accounts in samples/ and in the scripts.
+pub const ann = Person { uid: 61001, name: "ann" }
+pub const bob = Person { uid: 61002, name: "bob" }
+pub const cy = Person { uid: 61003, name: "cy" }
+pub const dee = Person { uid: 61004, name: "dee" }
+pub const eve = Person { uid: 61005, name: "eve" }
 
 pub const noon = Moment.from_seconds(1_800_014_400)
 
