@@ -71,7 +71,7 @@ test "a ward's table has its overrides in place of the shared entries" with scen
     _ = ok("{bob} unset nicu zorvex")
     expect ok("show nicu") == ok("show shared")
     _ = ok("{bob} remove-ward nicu")
-    expect run_command("show nicu") == problem(1, "there's no ward called nicu")
+    expect_refusal("show nicu", "there's no ward called nicu")
   })
 }
 
@@ -85,8 +85,8 @@ test "a bad edit saves nothing" with scenarios {
     expect run_command("{ann} import icu", input: "{header}a,mg,1,2,3,4\nb,mg,2,1,3,4\n")
       == problem(2, "line 3: {order}")
     expect run_command("{ann} import icu", input: [0xff]) == problem(2, "the input isn't UTF-8")
-    expect run_command("{ann} unset icu zorvex") == problem(1, "there's no entry for zorvex there")
-    expect run_command("{ann} add-ward icu") == problem(1, "there's already a ward called icu")
+    expect_refusal("{ann} unset icu zorvex", "there's no entry for zorvex there")
+    expect_refusal("{ann} add-ward icu", "there's already a ward called icu")
     for ward in ["shared", "../x", "ICU"] {
       expect run_command("{ann} add-ward {ward}").exit_code == 2
     }
@@ -97,17 +97,15 @@ test "a bad edit saves nothing" with scenarios {
 
 test "only a person who came through sudo may write" with scenarios {
   with_draft(() => {
-    expect run_command("add-ward er")
-      == problem(1, "run this through sudo, so that it's known who you are")
-    expect run_command("SUDO_UID=0 SUDO_USER=root add-ward er")
-      == problem(1, "use your own account, and not root or the store's owner")
-    expect run_command("SUDO_UID=x SUDO_USER=ann add-ward er")
-      == problem(1, "SUDO_UID isn't a user ID")
-    expect run_command("SUDO_UID=61001 SUDO_USER= add-ward er")
-      == problem(1, "SUDO_USER isn't a user's name")
+    expect_refusal("add-ward er", sudo_refusal)
+    expect_refusal(
+      "SUDO_UID=0 SUDO_USER=root add-ward er",
+      "use your own account, and not root or the store's owner",
+    )
+    expect_refusal("SUDO_UID=x SUDO_USER=ann add-ward er", "SUDO_UID isn't a user ID")
+    expect_refusal("SUDO_UID=61001 SUDO_USER= add-ward er", "SUDO_USER isn't a user's name")
     main_host().run_function(() => file_details.chown("store", 500, none))
-    expect run_command("{ann} add-ward er")
-      == problem(1, "run this through sudo, as the account that owns the store")
+    expect_refusal("{ann} add-ward er", "run this through sudo, as the account that owns the store")
   })
 }
 
@@ -116,8 +114,7 @@ test "a store that others may write is neither read nor edited" with scenarios {
     mode = each(0o775, 0o757)
     main_host().run_function(() => file_details.chmod("store", mode))
     for command in ["verify", "{ann} add-ward er"] {
-      expect run_command(command)
-        == problem(1, "the store's folder must be writable only by its owner")
+      expect_refusal(command, "the store's folder must be writable only by its owner")
     }
   })
 }
@@ -126,8 +123,10 @@ test "approvals that anyone could have written aren't released" with scenarios {
   with_draft(() => {
     approve_by_two("icu")
     main_host().run_function(() => file_details.chmod("store/draft.json", 0o666))
-    expect run_command("{ann} release")
-      == problem(1, "the store's draft.json must be writable only by the store's owner")
+    expect_refusal(
+      "{ann} release",
+      "the store's draft.json must be writable only by the store's owner",
+    )
     expect live_table("icu") is none
   })
 }
@@ -159,28 +158,29 @@ test "whatever fails, an edit is saved whole or not at all" with scenarios {
   ]))
 }
 
-// The command that a review ends with.
-fn approval_of(ward: Str) -> Text {
-  (_, command) = ok("review {ward}").cut_text("To approve: ")
+// Runs a review of either kind, and returns the command that it ends with.
+fn approval_from(review: Str) -> Text {
+  (_, command) = ok(review).cut_text("To approve: ")
   Text((command else panic("a change is pending")).trim())
 }
 
 fn approve_by_two(ward: Str) {
-  for person in [bob, cy] { _ = ok("{person} {approval_of(ward)}") }
+  for person in [bob, cy] { _ = ok("{person} {approval_from("review {ward}")}") }
 }
 
 test "two people other than the editor approve what they were shown" with scenarios {
   with_draft(() => {
-    approval = approval_of("icu")
-    expect run_command("{ann} {approval}")
-      == problem(1, "you're an editor of this change, so others have to approve it")
+    approval = approval_from("review icu")
+    expect_refusal("{ann} {approval}", editor_refusal)
     expect ok("{bob} {approval}") == "icu: needs 1 more approval (edited by ann; approved by bob)\n"
-    expect run_command("{bob} {approval}") == problem(1, "you've already approved this change")
-    expect run_command("{cy} approve er x") == problem(1, "er has no change to approve")
+    expect_refusal("{bob} {approval}", repeat_refusal)
+    expect_refusal("{cy} approve er x", "er has no change to approve")
 
     _ = ok("{ann} set icu ambrel mL/h 0 5 50 1000")
-    expect run_command("{cy} {approval}")
-      == problem(1, "that isn't the code of the current change, so review it again")
+    expect_refusal(
+      "{cy} {approval}",
+      "that isn't the code of the current change, so review it again",
+    )
   })
 }
 
@@ -201,13 +201,11 @@ test "editing a shared entry voids approvals wherever it has an effect" with sce
 
 test "an edit that leaves the table alone adds an editor, unless they've approved" with scenarios {
   with_draft(() => {
-    _ = ok("{bob} {approval_of("icu")}")
-    before = read_file("store/draft.json")
-    expect run_command("{bob} set icu zorvex mg/h 1 2 8 10") == problem(
-      1,
+    _ = ok("{bob} {approval_from("review icu")}")
+    expect_refusal(
+      "{bob} set icu zorvex mg/h 1 2 8 10",
       "that would make bob an editor of a change they've approved, so release icu first",
     )
-    expect read_file("store/draft.json") == before
     expect ok("{cy} set icu zorvex mg/h 1 2 8 10")
       == "Saved.\nicu: same table, now edited by ann, cy; approved by bob\nNot affected: nicu\n"
   })
@@ -215,13 +213,13 @@ test "an edit that leaves the table alone adds an editor, unless they've approve
 
 test "an approval is neither lost to another nor carried over an edit" with scenarios {
   with_draft(() => {
-    other = each("{cy} {approval_of("icu")}", "{ann} set shared zorvex mg/h 1 2 3 4")
-    check_concurrent("{bob} {approval_of("icu")}", other, reads: ["status", "review icu"])
+    other = each("{cy} {approval_from("review icu")}", "{ann} set shared zorvex mg/h 1 2 3 4")
+    check_concurrent("{bob} {approval_from("review icu")}", other, reads: ["status", "review icu"])
   })
 }
 
 test "whatever fails, an approval is saved whole or not at all" with scenarios {
-  with_draft(() => check_all_or_nothing("{bob} {approval_of("icu")}", reads: ["status"]))
+  with_draft(() => check_all_or_nothing("{bob} {approval_from("review icu")}", reads: ["status"]))
 }
 
 // Release 1 has both wards. Since then, a shared edit has changed both, and only icu is approved.
@@ -231,7 +229,7 @@ fn with_second_release_ready(scene: fn()) {
     _ = ok("{ann} release")
     _ = ok("{ann} set shared ambrel mL/h 0 5 60 100")
     approve_by_two("icu")
-    _ = ok("{bob} {approval_of("nicu")}")
+    _ = ok("{bob} {approval_from("review nicu")}")
     scene()
   })
 }
@@ -284,7 +282,7 @@ test "a review shows the change from the live table to the draft's" with scenari
         hard_max  100
 
       1 other entry is unchanged.
-      To approve: {approval_of("nicu")}
+      To approve: {approval_from("review nicu")}
 
       """
   })
@@ -307,12 +305,12 @@ test "nothing that a release rests on may be open to another account" with scena
       }
     })
 
-    refusal = problem(1, "the store's {name} must be writable only by the store's owner")
+    refusal = "the store's {name} must be writable only by the store's owner"
     for command in ["{ann} release", "{ann} add-ward er", "{cy} approve nicu x", "review icu"] {
-      expect run_command(command) == refusal
+      expect_refusal(command, refusal)
     }
 
-    if name != "draft.json" { expect run_command("verify") == refusal }
+    if name != "draft.json" { expect_refusal("verify", refusal) }
   })
 }
 
@@ -330,8 +328,7 @@ test "a lock that another account could hold is refused, and not waited for" wit
     })
 
     for command in ["{ann} release", "{ann} add-ward er", "{cy} approve nicu x"] {
-      expect run_command(command)
-        == problem(1, "other accounts may open the store's lock file, so remove it")
+      expect_refusal(command, "other accounts may open the store's lock file, so remove it")
     }
 
     expect ok("status") == before
@@ -345,7 +342,7 @@ test "a store with no lock file can be read, and writers take turns from the fir
     scenarios.remove_file("store/lock")
     for reader in readers { _ = ok(reader) }
     expect read_file("store/lock") is none
-    check_concurrent("{cy} {approval_of("nicu")}", "{ann} add-ward er", reads: ["status"])
+    check_concurrent("{cy} {approval_from("review nicu")}", "{ann} add-ward er", reads: ["status"])
   })
 }
 
@@ -445,7 +442,7 @@ test "what an interrupted release left behind never goes live once it's voided" 
     expect after == before or after == approved
 
     _ = ok("{ann} set icu zorvex mg/h 1 2 3 4")
-    _ = ok("{cy} {approval_of("nicu")}")
+    _ = ok("{cy} {approval_from("review nicu")}")
     _ = ok("{ann} release")
     power_loss()
     expect live_table("icu") == after and live_table("nicu") == ok("show nicu")
@@ -458,7 +455,7 @@ test "a release and any other command act as if one ran after the other" with sc
     other = each(
       "{bob} release",
       "{ann} set shared zorvex mg/h 1 2 3 4",
-      "{cy} {approval_of("nicu")}",
+      "{cy} {approval_from("review nicu")}",
       "verify",
     )
     (first, second) = each(("{ann} release", copy other), (copy other, "{ann} release"))
@@ -506,7 +503,8 @@ test "no lock that a reader can take holds up a command, whatever a kill left be
     simulate(only: [:crash], () => { _ = run_command(killed) })
     is_shared = each(true, false)
     _locks = main_host().run_function(() => lock_as_reader(is_shared))
-    for command in ["{cy} {approval_of("nicu")}", "{ann} release", "{ann} add-ward or"] + readers {
+    for command in ["{cy} {approval_from("review nicu")}", "{ann} release", "{ann} add-ward or"]
+        + readers {
       expect start_command(command).wait_for_exit(20s) == 0
     }
   })
@@ -519,7 +517,7 @@ fn write_in_turn(after_each: fn()) {
   _ = ok("{ann} set icu zorvex mg/h 1 2 3 4")
   after_each()
   for person in [bob, cy] {
-    _ = ok("{person} {approval_of("icu")}")
+    _ = ok("{person} {approval_from("review icu")}")
     after_each()
   }
 
@@ -604,11 +602,11 @@ fn kept_out_by_dee(drugs: [Text]) -> Text {
   drugs.map(drug => "nicu: own {drug} (set by dee) overrides a shared change\n").join("")
 }
 
-// Shared zorvex is live in icu and nicu, with a hard_max of 100.
-fn with_wide_limit_live(scene: fn()) {
+// Shared zorvex is live in these wards, with these four limits in mg/h.
+fn with_zorvex_live(doses: Str, wards: [Str], scene: fn()) {
   with_empty_store(() => {
-    _ = ok("{ann} set shared zorvex mg/h 1 2 80 100")
-    for ward in ["icu", "nicu"] {
+    _ = ok("{ann} set shared zorvex mg/h {doses}")
+    for ward in wards {
       _ = ok("{ann} add-ward {ward}")
       approve_by_two(ward)
     }
@@ -620,7 +618,7 @@ fn with_wide_limit_live(scene: fn()) {
 
 test "an override that undoes an approved tightening is shown until it's dealt with"
     with scenarios {
-  with_wide_limit_live(() => {
+  with_zorvex_live("1 2 80 100", ["icu", "nicu"], () => {
     line = kept_out_by_dee(["zorvex"])
     _ = ok("{ann} set shared zorvex mg/h 1 2 8 10")
     for ward in ["icu", "nicu"] { approve_by_two(ward) }
@@ -637,7 +635,8 @@ test "an override that undoes an approved tightening is shown until it's dealt w
       _ = ok("{dee} unset nicu zorvex")
     } else {
       _ = ok("{ann} set nicu ambrel mL/h 0 5 50 100")
-      expect ok("review nicu").ends_with("unchanged.\n{line}To approve: {approval_of("nicu")}\n")
+      expect ok("review nicu")
+        .ends_with("unchanged.\n{line}To approve: {approval_from("review nicu")}\n")
       approve_by_two("nicu")
       expect ok("{ann} release")
         == "Release 3 is live.\nnicu: published (edited by ann, dee; approved by bob, cy)\n"
@@ -649,13 +648,13 @@ test "an override that undoes an approved tightening is shown until it's dealt w
 
 test "an older, wider override is shown, even once a table from before the tightening is released"
     with scenarios {
-  with_wide_limit_live(() => {
+  with_zorvex_live("1 2 80 100", ["icu", "nicu"], () => {
     line = kept_out_by_dee(["zorvex"])
     _ = ok("{dee} set nicu zorvex mg/h 1 2 80 200")
     _ = ok("{ann} set shared zorvex mg/h 1 2 80 100")  // The same values don't count.
     expect not ok("status").contains("overrides")
 
-    approval = approval_of("nicu")
+    approval = approval_from("review nicu")
     _ = ok("{bob} {approval}")
     _ = ok("{ann} set shared zorvex mg/h 1 2 8 10")
     expect ok("review nicu").ends_with("{line}To approve: {approval}\n")
@@ -722,16 +721,16 @@ test "what's kept out is listed last, by ward and then by drug" with scenarios {
 // with the shared values, and nicu has a wider zorvex.
 const three_wards_draft: [u8] = embed "samples/three-wards-draft.json"
 
-fn with_three_wards(scene: fn()) {
+fn with_saved_draft(saved: [u8], scene: fn()) {
   with_empty_store(() => {
-    write_file("store/draft.json", three_wards_draft)
+    write_file("store/draft.json", saved)
     scene()
   })
 }
 
 test "a review of all wards shows each difference once, under the wards that have it"
     with scenarios {
-  with_three_wards(() => {
+  with_saved_draft(three_wards_draft, () => {
     expect ok("review-all") == """
       er: needs 2 more approvals (edited by ann)
       icu: needs 2 more approvals (edited by ann, eve)
@@ -771,14 +770,8 @@ test "a review of all wards shows each difference once, under the wards that hav
   })
 }
 
-// The command that a review of several wards ends with.
-fn approval_of_all(wards: Str = "") -> Text {
-  (_, command) = ok("review-all {wards}").cut_text("To approve: ")
-  Text((command else panic("a change is pending")).trim())
-}
-
 test "a removal has no source, and a drug's blocks are in order of first ward" with scenarios {
-  with_wide_limit_live(() => {
+  with_zorvex_live("1 2 80 100", ["icu", "nicu"], () => {
     _ = ok("{ann} add-ward er")
     _ = ok("{dee} set er zorvex mg/h 1 2 3 4")
     _ = ok("{ann} unset shared zorvex")
@@ -802,7 +795,7 @@ test "a removal has no source, and a drug's blocks are in order of first ward" w
         hard_max  100
 
       er: own zorvex (set by dee) overrides a shared change
-      To approve: {approval_of_all()}
+      To approve: {approval_from("review-all")}
 
       """
   })
@@ -822,19 +815,19 @@ test "a ward that's ready is only reviewed by name" with scenarios {
         warn_max  50 -> 60
         hard_max  100
 
-      To approve: {approval_of_all("icu nicu")}
+      To approve: {approval_from("review-all icu nicu")}
 
       """
   })
 }
 
 test "what any ward keeps out is shown, unless others were named" with scenarios {
-  with_wide_limit_live(() => {
+  with_zorvex_live("1 2 80 100", ["icu", "nicu"], () => {
     expect ok("review-all") == "Nothing to review.\n"
     line = kept_out_by_dee(["zorvex"])
     _ = ok("{dee} set nicu zorvex mg/h 1 2 80 100")
     _ = ok("{ann} set shared zorvex mg/h 1 2 8 10")
-    approval = "To approve: {approval_of_all("icu")}\n"
+    approval = "To approve: {approval_from("review-all icu")}\n"
     expect ok("review-all").ends_with("100 -> 10\n\n{line}{approval}")
     expect ok("review-all icu").ends_with("100 -> 10\n\n{approval}")
     approve_by_two("icu")
@@ -847,16 +840,16 @@ test "an empty first table is reviewed with no blocks" with scenarios {
     expect ok("review-all") == "Nothing to review.\n"
     _ = ok("{ann} add-ward er")
     expect ok("review-all")
-      == "er: needs 2 more approvals (edited by ann)\nFirst table: er\n\n\nTo approve: {approval_of_all()}\n"
+      == "er: needs 2 more approvals (edited by ann)\nFirst table: er\n\n\nTo approve: {approval_from("review-all")}\n"
   })
 }
 
 test "each ward that's named has to have a change, and be named once" with scenarios {
-  with_wide_limit_live(() => {
+  with_zorvex_live("1 2 80 100", ["icu", "nicu"], () => {
     _ = ok("{ann} set icu zorvex mg/h 1 2 3 4")
-    expect run_command("review-all icu nicu") == problem(1, "nicu has no change to review")
+    expect_refusal("review-all icu nicu", "nicu has no change to review")
     for ward in ["er", "shared"] {
-      expect run_command("review-all icu {ward}") == problem(1, "there's no ward called {ward}")
+      expect_refusal("review-all icu {ward}", "there's no ward called {ward}")
     }
 
     for wards in ["icu icu", "icu nicu icu", "er er", "icu ICU", "../x"] {
@@ -869,7 +862,7 @@ test "each ward that's named has to have a change, and be named once" with scena
 const stale_code = "that isn't the code of just those wards' current changes, so review them again"
 
 test "wards are approved together, and then released and voided one by one" with scenarios {
-  with_three_wards(() => {
+  with_saved_draft(three_wards_draft, () => {
     code = "1160d340235dd19ae3db62dd12bc386c53be190ae0886ba22519e0a0e7054070"
     expect ok("{dee} approve-all {code} nicu er icu") == """
       er: needs 1 more approval (edited by ann; approved by dee)
@@ -893,7 +886,7 @@ test "wards are approved together, and then released and voided one by one" with
       """
     expect ok("{ann} import shared", "{header}zorvex,mg/h,1,2,8,12\nambrel,mL/h,0,5,40,100\n")
       == "Saved.\ner: changed\nicu: changed\nnicu: changed, which voids approval by bob\n"
-    expect run_command("{cy} approve-all {code} er icu nicu") == problem(1, stale_code)
+    expect_refusal("{cy} approve-all {code} er icu nicu", stale_code)
     expect ok("review-all") == """
       er: needs 2 more approvals (edited by ann)
       icu: needs 2 more approvals (edited by ann, eve)
@@ -956,7 +949,7 @@ fn expect_refusal(command: Str, message: Str) {
 
 test "a code that's stale in just one ward approves none" with scenarios {
   with_draft(() => {
-    approval = approval_of_all()
+    approval = approval_from("review-all")
 
     // If Bob makes the edit, the stale ward is one that he'd skip.
     editor = each(ann, bob)
@@ -969,13 +962,13 @@ test "a code that's stale in just one ward approves none" with scenarios {
 
 test "a code is for just its own wards, whatever happens to others" with scenarios {
   with_draft(() => {
-    approval = approval_of_all()
+    approval = approval_from("review-all")
     _ = ok("{ann} add-ward er")
     for other in [
       "{approval} er",
       approval.replace(" nicu", ""),
       approval.replace(" nicu", " er"),
-      "approve-all {approval_of("icu").cut_last(' ').1 else panic("it ends with a code")} icu",
+      "approve-all {approval_from("review icu").cut_last(' ').1 else panic("it ends with a code")} icu",
     ] {
       expect_refusal("{bob} {other}", stale_code)
     }
@@ -990,8 +983,8 @@ test "a code is for just its own wards, whatever happens to others" with scenari
 test "approving many wards skips those that approve would refuse, but not all" with scenarios {
   with_draft(() => {
     _ = ok("{dee} set nicu zorvex mg/h 0.1 0.2 0.8 2")
-    approval = approval_of_all()
-    _ = ok("{bob} {approval_of("icu")}")
+    approval = approval_from("review-all")
+    _ = ok("{bob} {approval_from("review icu")}")
     expect ok("{bob} {approval}") == """
       icu: skipped, you've already approved it
       nicu: needs 1 more approval (edited by ann, dee; approved by bob)
@@ -1014,8 +1007,8 @@ test "approving many wards skips those that approve would refuse, but not all" w
 
 test "approving many wards takes sudo, and wards that have changes, named once" with scenarios {
   with_second_release_ready(() => {
-    approval = approval_of_all("icu nicu")
-    expect_refusal(approval, "run this through sudo, so that it's known who you are")
+    approval = approval_from("review-all icu nicu")
+    expect_refusal(approval, sudo_refusal)
     expect_refusal("{cy} {approval} er", "there's no ward called er")
     for command in [
       "{approval} icu",
@@ -1034,7 +1027,7 @@ test "approving many wards takes sudo, and wards that have changes, named once" 
 
 test "approvals of many wards leave the same evidence as those of one" with scenarios {
   with_draft(() => {
-    for person in [bob, cy] { _ = ok("{person} {approval_of_all()}") }
+    for person in [bob, cy] { _ = ok("{person} {approval_from("review-all")}") }
     _ = ok("{ann} release")
     for ward in ["icu", "nicu"] {
       digest = sheets.digest_of(ok("show {ward}"))
@@ -1045,15 +1038,18 @@ test "approvals of many wards leave the same evidence as those of one" with scen
 }
 
 test "whatever fails, many wards' approvals are all saved or none is" with scenarios {
-  with_three_wards(() => check_all_or_nothing("{bob} {approval_of_all()}", reads: ["status"]))
+  with_saved_draft(
+    three_wards_draft,
+    () => check_all_or_nothing("{bob} {approval_from("review-all")}", reads: ["status"]),
+  )
 }
 
 test "approving many wards and any other command act as if one ran after the other" with scenarios {
   with_second_release_ready(() => {
-    approval = approval_of_all("icu nicu")
+    approval = approval_from("review-all icu nicu")
     other = each(
       "{cy} {approval}",
-      "{dee} {approval_of("nicu")}",
+      "{dee} {approval_from("review nicu")}",
       "{ann} set nicu zorvex mg/h 1 2 3 4",
       "{ann} release",
       "review-all icu nicu",
@@ -1068,8 +1064,7 @@ const approved_draft: [u8] = embed "samples/approved-draft.json"
 
 // icu and nicu are live, and er has one approval.
 fn with_ward_to_copy(scene: fn()) {
-  with_empty_store(() => {
-    write_file("store/draft.json", approved_draft)
+  with_saved_draft(approved_draft, () => {
     expect ok("{ann} release") == """
       Release 1 is live.
       er: held back, needs 1 more approval (edited by ann; approved by bob)
@@ -1132,7 +1127,7 @@ test "a copy takes no approvals, and leaves the other wards as they were" with s
 
 test "a copy takes sudo, a ward that exists and a name that's free" with scenarios {
   with_ward_to_copy(() => {
-    expect_refusal("copy-ward nicu picu", "run this through sudo, so that it's known who you are")
+    expect_refusal("copy-ward nicu picu", sudo_refusal)
     for from in ["nicu", "icu"] {
       expect_refusal("{eve} copy-ward {from} icu", "there's already a ward called icu")
     }
@@ -1154,7 +1149,7 @@ test "a copy takes sudo, a ward that exists and a name that's free" with scenari
 }
 
 test "nobody approves their unreleased entry in a copy, or in a copy of that" with scenarios {
-  with_wide_limit_live(() => {
+  with_zorvex_live("1 2 80 100", ["icu", "nicu"], () => {
     _ = ok("{dee} set nicu zorvex mg/h 1 2 80 500")
     _ = ok("{eve} copy-ward nicu picu")
     _ = ok("{eve} copy-ward picu hdu")
@@ -1162,10 +1157,7 @@ test "nobody approves their unreleased entry in a copy, or in a copy of that" wi
       review = ok("review {ward}")
       expect review.starts_with("{ward}: needs 2 more approvals (edited by eve, dee)\n")
       expect review.contains("\n{ward}: own zorvex (set by eve) overrides a shared change\n")
-      expect_refusal(
-        "{dee} {approval_of(ward)}",
-        "you're an editor of this change, so others have to approve it",
-      )
+      expect_refusal("{dee} {approval_from("review {ward}")}", editor_refusal)
     }
   })
 }
@@ -1181,7 +1173,7 @@ test "a copy and any other command act as if one ran after the other" with scena
     other = each(
       "{dee} copy-ward icu picu",
       "{dee} set nicu zorvex mg/h 1 2 3 4",
-      "{cy} {approval_of("nicu")}",
+      "{cy} {approval_from("review nicu")}",
       "{ann} release",
     )
     check_concurrent("{eve} copy-ward nicu picu", other, reads: ["status", "review picu"])
@@ -1189,38 +1181,32 @@ test "a copy and any other command act as if one ran after the other" with scena
 }
 
 const editor_refusal = "you're an editor of this change, so others have to approve it"
-
-// Shared zorvex is live in nicu, with a hard_max of 10.
-fn with_nicu_live(scene: fn()) {
-  with_empty_store(() => {
-    _ = ok("{ann} set shared zorvex mg/h 1 2 8 10")
-    _ = ok("{ann} add-ward nicu")
-    approve_by_two("nicu")
-    _ = ok("{ann} release")
-    scene()
-  })
-}
+const repeat_refusal = "you've already approved this change"
+const sudo_refusal = "run this through sudo, so that it's known who you are"
 
 test "an account that's made again is the same person" with scenarios {
-  with_nicu_live(() => {
+  with_zorvex_live("1 2 8 10", ["nicu"], () => {
     _ = ok("{dee} set nicu zorvex mg/h 1 2 8 1000")
-    _ = ok("{bob} {approval_of("nicu")}")
+    _ = ok("{bob} {approval_from("review nicu")}")
     for (account, refusal, skip) in [
-      (bob_again, "you've already approved this change", "you've already approved it"),
+      (bob_again, repeat_refusal, "you've already approved it"),
       (dee_again, editor_refusal, "you're an editor"),
     ] {
-      expect_refusal("{account} {approval_of("nicu")}", refusal)
-      expect_refusal("{account} {approval_of_all()}", "every ward would be skipped: nicu ({skip})")
+      expect_refusal("{account} {approval_from("review nicu")}", refusal)
+      expect_refusal(
+        "{account} {approval_from("review-all")}",
+        "every ward would be skipped: nicu ({skip})",
+      )
     }
   })
 }
 
 test "an editor is named once, and is known by each account that they edited with" with scenarios {
-  with_nicu_live(() => {
+  with_zorvex_live("1 2 8 10", ["nicu"], () => {
     _ = ok("{dee} set nicu zorvex mg/h 1 2 8 1000")
     _ = ok("{dee_again} set nicu zorvex mg/h 1 2 8 100")
     expect ok("status").contains("(edited by dee)")
-    expect_refusal("{dee_again_renamed} {approval_of("nicu")}", editor_refusal)
+    expect_refusal("{dee_again_renamed} {approval_from("review nicu")}", editor_refusal)
   })
 }
 
@@ -1239,7 +1225,7 @@ test "what was approved when only user IDs were compared keeps its approvals" wi
 
 test "a colleague's edit of an entry doesn't free its author to approve it elsewhere"
     with scenarios {
-  with_nicu_live(() => {
+  with_zorvex_live("1 2 8 10", ["nicu"], () => {
     (place, last_step, ward) = each(
       ("nicu", "copy-ward nicu picu", "picu"),
       ("shared", "add-ward picu", "picu"),
@@ -1250,16 +1236,16 @@ test "a colleague's edit of an entry doesn't free its author to approve it elsew
     _ = ok("{eve} set {place} zorvex mg/h 1 3 8 1000")
     if each(false, true) { _ = ok("{eve} set {place} zorvex mg/h 1 2 8 1000") }
     _ = ok("{eve} {last_step}")
-    expect_refusal("{dee} {approval_of(ward)}", editor_refusal)
+    expect_refusal("{dee} {approval_from("review {ward}")}", editor_refusal)
   })
 }
 
 test "every editor of a ward's waiting change is an editor of its copy" with scenarios {
-  with_nicu_live(() => {
+  with_zorvex_live("1 2 8 10", ["nicu"], () => {
     _ = ok("{dee} set shared zorvex mg/h 1 2 8 1000")
     _ = ok("{eve} import nicu", ok("show nicu"))
     _ = ok("{eve} copy-ward nicu picu")
-    expect_refusal("{dee} {approval_of("picu")}", editor_refusal)
+    expect_refusal("{dee} {approval_from("review picu")}", editor_refusal)
   })
 }
 
@@ -1268,8 +1254,7 @@ test "every editor of a ward's waiting change is an editor of its copy" with sce
 const no_wards_draft: [u8] = embed "samples/no-wards-draft.json"
 
 test "an edit from an earlier version is remembered once it's replaced" with scenarios {
-  with_empty_store(() => {
-    write_file("store/draft.json", no_wards_draft)
+  with_saved_draft(no_wards_draft, () => {
     expect ok("{eve} set shared zorvex mg/h 1 3 8 1000") == "Saved.\n"
     expect ok("{eve} add-ward picu") == "Saved.\npicu: changed\n"
     code = "09dd7dfb6ddffe30827eaa0040faa06801b8393c36273c4bc87a7797c144417c"
@@ -1282,8 +1267,7 @@ test "an edit from an earlier version is remembered once it's replaced" with sce
 const override_draft: [u8] = embed "samples/override-draft.json"
 
 test "nobody signs off their own override of a tightening, however old it is" with scenarios {
-  with_empty_store(() => {
-    write_file("store/draft.json", override_draft)
+  with_saved_draft(override_draft, () => {
     expect ok("{ann} release")
       == "Release 1 is live.\nnicu: published (edited by ann, dee; approved by bob, cy)\n"
     expect ok("{ann} import shared", "{header}ambrel,mL/h,0,5,50,100\nzorvex,mg/h,1,2,4,5\n")
@@ -1292,13 +1276,12 @@ test "nobody signs off their own override of a tightening, however old it is" wi
     expect_refusal("{dee} {approval}", editor_refusal)
     expect ok("{bob} {approval}")
       == "nicu: needs 1 more approval (edited by ann, dee; approved by bob)\n"
-    expect_refusal("{bob_again} {approval}", "you've already approved this change")
+    expect_refusal("{bob_again} {approval}", repeat_refusal)
   })
 }
 
 test "a first table's review has every entry, and a code even once it's approved" with scenarios {
-  with_empty_store(() => {
-    write_file("store/draft.json", override_draft)
+  with_saved_draft(override_draft, () => {
     expect ok("review nicu") == """
       nicu: ready to release (edited by ann, dee; approved by bob, cy)
 
@@ -1318,9 +1301,8 @@ test "a first table's review has every entry, and a code even once it's approved
 }
 
 test "a release takes sudo, and its wards can't be removed" with scenarios {
-  with_empty_store(() => {
-    write_file("store/draft.json", override_draft)
-    expect_refusal("release", "run this through sudo, so that it's known who you are")
+  with_saved_draft(override_draft, () => {
+    expect_refusal("release", sudo_refusal)
     people = "(edited by ann, dee; approved by bob, cy)"
     expect ok("{ann} release") == "Release 1 is live.\nnicu: published {people}\n"
     expect_refusal("{ann} remove-ward nicu", "nicu has a live table, so it can't be removed")
@@ -1333,8 +1315,7 @@ test "a release takes sudo, and its wards can't be removed" with scenarios {
 }
 
 test "a new ward is removed without a word about its entries or approvals" with scenarios {
-  with_empty_store(() => {
-    write_file("store/draft.json", override_draft)
+  with_saved_draft(override_draft, () => {
     expect ok("{ann} remove-ward nicu") == "Saved.\n"
     expect ok("status") == "Nothing is live yet.\n"
   })
@@ -1349,19 +1330,19 @@ test "a stray file in the live folder is damage" with scenarios {
 }
 
 test "nor does a colleague's edit of that override free its author" with scenarios {
-  with_nicu_live(() => {
+  with_zorvex_live("1 2 8 10", ["nicu"], () => {
     _ = ok("{dee} set nicu zorvex mg/h 1 2 8 10")
     _ = ok("{ann} set shared zorvex mg/h 1 2 4 5")
     _ = ok("{eve} set nicu zorvex mg/h 1 3 8 10")
-    expect_refusal("{dee} {approval_of("nicu")}", editor_refusal)
+    expect_refusal("{dee} {approval_from("review nicu")}", editor_refusal)
   })
 }
 
 test "a line that appears while the table stays the same voids and blocks nothing" with scenarios {
-  with_nicu_live(() => {
+  with_zorvex_live("1 2 8 10", ["nicu"], () => {
     _ = ok("{dee} set nicu zorvex mg/h 1 2 8 10")
     _ = ok("{ann} set shared ambrel mL/h 0 5 50 100")
-    approval = approval_of("nicu")
+    approval = approval_from("review nicu")
     (before, after) = each((dee, bob), (bob, dee))
     _ = ok("{before} {approval}")
     expect ok("{ann} set shared zorvex mg/h 1 2 4 5") == "Saved.\nNot affected: nicu\n"
@@ -1390,8 +1371,7 @@ test "an altered name, user ID or time in the live record is damage" with scenar
 const unsealed_evidence: [u8] = embed "samples/unsealed-evidence.json"
 
 test "a release with no checksum stays valid, and the next one has one" with scenarios {
-  with_empty_store(() => {
-    write_file("store/draft.json", override_draft)
+  with_saved_draft(override_draft, () => {
     _ = ok("{ann} release")
     verified = ok("verify")
     write_file("store/releases/000001/evidence.json", unsealed_evidence)
@@ -1432,7 +1412,7 @@ test "a writer that's stalled anywhere, while the lock is removed, undoes nothin
     (command, without_it) = each(
       ("release", "Release 2 is live."),
       ("add-ward er", "is live.\nicu: "),
-      (approval_of("nicu"), "nicu: needs 1 more approval"),
+      (approval_from("review nicu"), "nicu: needs 1 more approval"),
     )
     operation = each(1..=160)
     (answer, published) = sim.pause_at_file_operation(
@@ -1461,7 +1441,7 @@ test "a writer that's stalled anywhere, while the lock is removed, undoes nothin
 test "writers may be paused anywhere, with no lock between them" (delays: [u8; 4]) with scenarios {
   set_time_limit(120s)
   with_second_release_ready(() => {
-    approval = approval_of("nicu")
+    approval = approval_from("review nicu")
     commands = ["{ann} release", "{bob} release", "{cy} {approval}", "{dee} add-ward er"]
     answers = simulate(only: [], () => tasks.map_index(commands.size, index => {
       _ = tasks.sleep(200us * Int(delays[index]))
