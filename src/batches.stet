@@ -1,8 +1,9 @@
 // Several wards' changes, which are reviewed together and approved by one code.
 import codec
 import sha256
+import ./accounts { Account }
 import ./blocks { Blocks }
-import ./changes { Approval, Change, NotApproved, Person }
+import ./changes { Approval, Change, NotApproved }
 import ./drafts { Draft, NothingPending }
 import ./kept_out { KeptOut }
 import ./limits { Name }
@@ -100,31 +101,31 @@ pub table Skip | message: Str {
 pub type Refusal = wrong_code | all_skipped(Map<Name, Skip>)
 
 // Whether `approve` would let this person approve the change, given its code.
-spec fn may_approve(person: Person, change: Change?) -> Bool {
+spec fn may_approve(approver: Account, change: Change?) -> Bool {
   change is some(found)
-    and every editor in found.proposal.editors { not editor.is_same_as(person) }
-    and every approval in found.approvals { not approval.person.is_same_as(person) }
+    and every editor in found.proposal.editors { not editor.is_same_person(approver) }
+    and every approval in found.approvals { not approval.person.is_same_person(approver) }
 }
 
-spec fn gains_approval(was: Change?, is_now: Change?, person: Person, at: Moment) -> Bool {
+spec fn gains_approval(was: Change?, is_now: Change?, approver: Account, at: Moment) -> Bool {
   was is some(before)
     and is_now is some(after)
     and after.proposal == before.proposal
     and after.approvals
-      == before.approvals + [Approval { person, at, contents: before.proposal.contents }]
+      == before.approvals + [Approval { person: approver, at, contents: before.proposal.contents }]
 }
 
 // Approves each of these wards that this person may, and returns those that were skipped.
 pub fn approve(
   edit draft: Draft,
   wards: [Name],
-  person: Person,
+  approver: Account,
   code: Str,
   now: Moment,
 ) -> Map<Name, Skip> {
   claim succeeds
     == (is_code_of(code, old draft, wards)
-      and any ward in wards { may_approve(person, (old draft).pending.get(ward)) })
+      and any ward in wards { may_approve(approver, (old draft).pending.get(ward)) })
   claim if fails { draft.pending == old draft.pending }
 
   // Each named ward that allows it gains this one approval, and nothing else in the draft is
@@ -132,8 +133,8 @@ pub fn approve(
   claim if succeeds {
     every ward: Name {
       was = (old draft).pending.get(ward)
-      if wards.has(ward) and may_approve(person, was) {
-        gains_approval(was, draft.pending.get(ward), person, now)
+      if wards.has(ward) and may_approve(approver, was) {
+        gains_approval(was, draft.pending.get(ward), approver, now)
       } else {
         draft.pending.get(ward) == was
       }
@@ -143,7 +144,7 @@ pub fn approve(
   claim identical(draft.layers, old draft.layers)
   claim if succeeds {
     every ward in wards {
-      result.has(ward) == not may_approve(person, (old draft).pending.get(ward))
+      result.has(ward) == not may_approve(approver, (old draft).pending.get(ward))
     }
   }
 
@@ -156,9 +157,9 @@ pub fn approve(
     invariant every name: Name {
       was = (old draft).pending.get(name)
       is_done = wards.has(name) and not _rest.has(name)
-      skipped.has(name) == (is_done and not may_approve(person, was))
-        and if is_done and may_approve(person, was) {
-          gains_approval(was, draft.pending.get(name), person, now)
+      skipped.has(name) == (is_done and not may_approve(approver, was))
+        and if is_done and may_approve(approver, was) {
+          gains_approval(was, draft.pending.get(name), approver, now)
         } else {
           draft.pending.get(name) == was
         }
@@ -168,7 +169,7 @@ pub fn approve(
       or every name in wards { _rest.has(name) or skipped.has(name) }
 
     own_code = draft.pending[ward].proposal.code()
-    draft.approve(ward, person, own_code, now) catch e {
+    draft.approve(ward, approver, own_code, now) catch e {
       skipped[ward] = match e {
         NotApproved(:is_editor) => :is_editor
         NotApproved(:repeated) => :repeated

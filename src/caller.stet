@@ -1,11 +1,11 @@
 // Finds out who is running the command.
 import unix { Process }
-import ./changes { Person }
+import ./accounts { Account }
 import ./problems
 
 // Staff can only write the store by running this program as its owner, through sudo, which sets
 // these variables itself. Whoever could set them falsely could just as well write the files.
-pub fn identify() -> Person {
+pub fn identify() -> Account {
   (some(uid_text), some(name)) = (Env.get("SUDO_UID"), Env.get("SUDO_USER"))
     else fail problems.refused("run this through sudo, so that it's known who you are")
   uid = uid_text.to_int() else fail problems.refused("SUDO_UID isn't a user ID")
@@ -18,5 +18,5 @@ pub fn identify() -> Person {
     fail problems.refused("use your own account, and not root or the store's owner")
   }
 
-  Person { uid, name: "{name}" }
+  Account { uid, name: "{name}" }
 }

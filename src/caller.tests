@@ -3,7 +3,7 @@ import unix { FakeProcess }
 import ./problems { Problem }
 
 // The scenario tests run as root, so they can't tell root from the store's owner.
-fn identify_as(uid: Str, name: Str) -> Person {
+fn identify_as(uid: Str, name: Str) -> Account {
   var environment = FakeEnv.new()
   environment.vars["SUDO_UID"] = uid
   environment.vars["SUDO_USER"] = name
@@ -11,7 +11,7 @@ fn identify_as(uid: Str, name: Str) -> Person {
 }
 
 test "a member of staff is whoever sudo says" {
-  expect identify_as("61001", "ann") == Person { uid: 61001, name: "ann" }
+  expect identify_as("61001", "ann") == Account { uid: 61001, name: "ann" }
 }
 
 test "root, the store's owner and a negative ID aren't people" {

@@ -1,45 +1,15 @@
 // A proposed change to one ward's table, and the two-person rule for approving it.
 import json { Json }
+import ./accounts { Account, add_account, has_person }
 import ./limits { Name }
 import ./sheets { Digest, Sheet }
-
-// An account, as sudo reported it.
-pub data Person { uid: Int, name: Text }
-
-// Neither renaming an account nor making it again makes a new person.
-pub fn Person.is_same_as(self, other: Person) -> Bool { @uid == other.uid or @name == other.name }
-
-pub fn is_among(person: Person, people: [Person]) -> Bool {
-  claim result == any other in people { other.is_same_as(person) }
-
-  people.any(other => other.is_same_as(person))
-}
-
-// Each of a person's accounts is kept, since they may come back with the ID or the name of any.
-pub fn add_person(edit people: List<Person>, person: Person) {
-  claim (old people).is_prefix_of(people)
-  claim every other: Person {
-    people.has(other) == (other == person or (old people).has(other))
-  }
-
-  people.push_unique(person)
-}
-
-pub fn add_people(edit people: List<Person>, more: [Person]) {
-  claim (old people).is_prefix_of(people)
-  claim every person: Person {
-    people.has(person) == (more.has(person) or (old people).has(person))
-  }
-
-  for person in more { add_person(edit people, person) }
-}
 
 pub data Proposal {
   ward: Name,
   edit_number: Int,   // of the latest edit that changed the ward's table
   replaces: Digest?,  // the live table, or none for a new ward
   contents: Digest,   // the proposed table
-  editors: List<Person>,
+  editors: List<Account>,
 } where editors.size > 0, "must name an editor"
 
 // What a reviewer quotes to approve this proposal. It has the edit's number in it, so a table that
@@ -48,16 +18,11 @@ pub fn Proposal.code(self) -> Digest {
   sheets.digest_of("{@ward} {@edit_number} {@replaces else "new"} {@contents}")
 }
 
-// Earlier versions recorded just one name for each editor's user ID.
-pub fn Proposal.names_user_id_of(self, person: Person) -> Bool {
-  claim result == any editor in @editors { editor.uid == person.uid }
-
-  @editors.any(editor => editor.uid == person.uid)
-}
-
-pub data Approval { person: Person, at: Moment, contents: Digest }
+// `person` is the approver's account, under the name that it has in the saved files.
+pub data Approval { person: Account, at: Moment, contents: Digest }
 
 // The proposal can only gain editors, so a new table takes a new Change, which has no approvals.
+// These claims compare user IDs alone, since older stores have to meet them too.
 pub type Change { pub readonly proposal: Proposal, pub readonly approvals: List<Approval> }
   claim every approval in @approvals { approval.contents == @proposal.contents }
   // allow(slow-guard): each list has a member of staff at most once
@@ -88,28 +53,28 @@ spec fn Change.counts_nobody_twice(self) -> Bool {
   }
 }
 
-fn Change.is_approved_by(self, person: Person) -> Bool {
-  @approvals.any(approval => approval.person.is_same_as(person))
+fn Change.is_approved_by(self, approver: Account) -> Bool {
+  @approvals.any(approval => approval.person.is_same_person(approver))
 }
 
-pub data HasApproved { person: Person }
+pub data HasApproved { editor: Account }
 
 // Adds people who had a hand in the change without altering its table, so its approvals stand.
-pub fn Change.add_editors(edit self, people: [Person]) {
+pub fn Change.add_editors(edit self, editors: [Account]) {
   claim if succeeds {
-    every person in people { @proposal.editors.has(person) }
+    every editor in editors { @proposal.editors.has(editor) }
   }
 
   claim if (old self).counts_nobody_twice() { @counts_nobody_twice() }
   claim if fails found {
-    any approval in old @approvals { approval.person.is_same_as(found.person) }
+    any approval in old @approvals { approval.person.is_same_person(found.editor) }
   }
 
-  for person in people {
+  for editor in editors {
     // A change from an earlier version may have an editor who approved it under another user ID.
-    if @proposal.editors.has(person) { continue }
-    if @is_approved_by(person) { fail HasApproved { person } }
-    add_person(edit @proposal.editors, person)
+    if @proposal.editors.has(editor) { continue }
+    if @is_approved_by(editor) { fail HasApproved { editor } }
+    add_account(edit @proposal.editors, editor)
   }
 }
 
@@ -120,25 +85,26 @@ pub table NotApproved | message: Str {
 }
 
 // An approval is taken just when it's of this proposal, and by someone new who isn't an editor.
-pub spec fn Change.accepts(self, person: Person, code: Str) -> Bool {
+pub spec fn Change.accepts(self, approver: Account, code: Str) -> Bool {
   code == @proposal.code()
-    and every editor in @proposal.editors { not editor.is_same_as(person) }
-    and every approval in @approvals { not approval.person.is_same_as(person) }
+    and every editor in @proposal.editors { not editor.is_same_person(approver) }
+    and every approval in @approvals { not approval.person.is_same_person(approver) }
 }
 
-pub fn Change.approve(edit self, person: Person, code: Str, now: Moment) {
-  claim succeeds == (old self).accepts(person, code)
+pub fn Change.approve(edit self, approver: Account, code: Str, now: Moment) {
+  claim succeeds == (old self).accepts(approver, code)
   claim if (old self).counts_nobody_twice() { @counts_nobody_twice() }
   claim @proposal == old @proposal
   claim if fails { @approvals == old @approvals }
   claim if succeeds {
-    @approvals == old @approvals + [Approval { person, at: now, contents: @proposal.contents }]
+    @approvals
+      == old @approvals + [Approval { person: approver, at: now, contents: @proposal.contents }]
   }
 
   if code != @proposal.code() { fail NotApproved.wrong_code }
-  if is_among(person, @proposal.editors) { fail NotApproved.is_editor }
-  if @is_approved_by(person) { fail NotApproved.repeated }
-  @approvals.push(Approval { person, at: now, contents: @proposal.contents })
+  if has_person(@proposal.editors, approver) { fail NotApproved.is_editor }
+  if @is_approved_by(approver) { fail NotApproved.repeated }
+  @approvals.push(Approval { person: approver, at: now, contents: @proposal.contents })
 }
 
 pub const approvals_needed = 2

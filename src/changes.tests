@@ -26,7 +26,7 @@ test "it takes two other people to approve a table" {
 test "a renamed account is the same person" {
   var change = Change(by_ann())
   expect change.approve(
-    Person { ..ann, name: "anna" },
+    Account { ..ann, name: "anna" },
     by_ann().code(),
     noon,
   ) fails NotApproved.is_editor

@@ -30,7 +30,7 @@ fn explain(bad: BadEdit) -> Text {
     :ward_exists(ward) => "there's already a ward called {ward}"
     :ward_is_live(ward) => "{ward} has a live table, so it can't be removed"
     :no_such_entry(drug) => "there's no entry for {drug} there"
-    :approver_would_be_editor(ward, person) => "that would make {person.name} an editor of a change they've approved, so release {ward} first"
+    :approver_would_be_editor(ward, approver) => "that would make {approver.name} an editor of a change they've approved, so release {ward} first"
   }
 }
 
@@ -91,10 +91,10 @@ fn no_change(draft: drafts.Draft, ward: Name, verb: Str) -> problems.Problem {
 }
 
 pub fn approve(path: Path, ward: Name, code: Str) -> Text {
-  person = caller.identify()
+  approver = caller.identify()
   opened = store.open_to_edit(path)
   var draft = opened.store.load().draft
-  draft.approve(ward, person, code, Clock.now()) catch e {
+  draft.approve(ward, approver, code, Clock.now()) catch e {
     fail problems.refused(match e {
       drafts.NothingPending(_) => "{ward} has no change to approve"
       changes.NotApproved(reason) => reason.message
@@ -107,11 +107,11 @@ pub fn approve(path: Path, ward: Name, code: Str) -> Text {
 
 // The draft is saved once, so a kill leaves all of the approvals or none.
 pub fn approve_all(path: Path, named: [Name], code: Str) -> Text {
-  person = caller.identify()
+  approver = caller.identify()
   opened = store.open_to_edit(path)
   var draft = opened.store.load().draft
   wards = named.sorted()
-  skipped = batches.approve(edit draft, wards, person, code, Clock.now()) catch e {
+  skipped = batches.approve(edit draft, wards, approver, code, Clock.now()) catch e {
     fail match e {
       drafts.NothingPending(missing) => no_change(draft, missing.ward, "approve")
       batches.Refusal(refusal) => problems.refused(explain_refusal(refusal))
@@ -133,11 +133,11 @@ fn explain_refusal(refusal: batches.Refusal) -> Text {
 }
 
 pub fn release(path: Path) -> Text {
-  person = caller.identify()
+  releaser = caller.identify()
   opened = store.open_to_edit(path)
   State { draft, live } = opened.store.load()
   next = draft.next_release(live)
-  if next is some(ready) { opened.publish(ready, person, Clock.now()) }
+  if next is some(ready) { opened.publish(ready, releaser, Clock.now()) }
   reports.released(draft, live, next)
 }
 

@@ -1,6 +1,7 @@
 // The tables as they're being edited, with a change for each ward whose table isn't the live one.
 import json { Json }
-import ./changes { Approval, Approved, Change, Person, Proposal }
+import ./accounts { Account }
+import ./changes { Approval, Approved, Change, Proposal }
 import ./editor_rules as rules
 import ./editors
 import ./layers { BadEdit, Edit, Layers }
@@ -31,7 +32,7 @@ pub spec fn same_table(was: Layers, now: Layers, ward: Name) -> Bool {
 }
 
 // Whether a change, if there is one, has no approvals and has this person among its editors.
-spec fn is_fresh(change: Change?, editor: Person) -> Bool {
+spec fn is_fresh(change: Change?, editor: Account) -> Bool {
   if change is some(fresh) {
     fresh.approvals.size == 0 and fresh.proposal.editors.has(editor)
   }
@@ -94,11 +95,12 @@ spec fn keeps_editors(was: Change?, now: Change?) -> Bool {
   }
 }
 
-spec fn has_approved(person: Person, change: Change?) -> Bool {
-  change is some(found) and any approval in found.approvals { approval.person.is_same_as(person) }
+spec fn has_approved(account: Account, change: Change?) -> Bool {
+  change is some(found)
+    and any approval in found.approvals { approval.person.is_same_person(account) }
 }
 
-pub fn Draft.apply(edit self, action: Edit, editor: Person, live: Release) {
+pub fn Draft.apply(edit self, action: Edit, editor: Account, live: Release) {
   proved require @has_every_editor(live)  // Loading a draft makes sure of this.
 
   // After any edit, every change names its recent authors, at least by user ID.
@@ -176,7 +178,7 @@ pub fn Draft.apply(edit self, action: Edit, editor: Person, live: Release) {
   claim if fails reason {
     match reason {
       :ward_is_live(ward) => action == :remove_ward(ward) and live.wards.has(ward)
-      :approver_would_be_editor(ward, person) => has_approved(person, @pending.get(ward))
+      :approver_would_be_editor(ward, approver) => has_approved(approver, @pending.get(ward))
       else => not @layers.allows(action)
     }
   }
@@ -240,9 +242,9 @@ fn Draft.kept_change(self, edited: Layers, ward: Name, live: Release) -> Change?
   claim if succeeds { is_kept(@pending.get(ward), result) }
   claim if succeeds { names_authors(result, @layers, edited, ward, live) }
   claim if fails reason {
-    reason is :approver_would_be_editor(named, person)
+    reason is :approver_would_be_editor(named, approver)
       and named == ward
-      and has_approved(person, @pending.get(ward))
+      and has_approved(approver, @pending.get(ward))
   }
 
   var change = copy try @pending.get(ward)
@@ -258,7 +260,7 @@ fn Draft.kept_change(self, edited: Layers, ward: Name, live: Release) -> Change?
 
   // This edit may not void an approval, so it's refused if it would make one unfair.
   joining = editors.of_entries(@layers, edited, ward, live)
-  change.add_editors(joining) catch e { fail BadEdit.approver_would_be_editor(ward, e.person) }
+  change.add_editors(joining) catch e { fail BadEdit.approver_would_be_editor(ward, e.editor) }
   change
 }
 
@@ -267,7 +269,7 @@ fn Draft.kept_change(self, edited: Layers, ward: Name, live: Release) -> Change?
 fn Draft.new_change(
   self,
   action: Edit,
-  editor: Person,
+  editor: Account,
   edited: Layers,
   ward: Name,
   take rows: Table,
@@ -295,8 +297,8 @@ fn Draft.new_change(
 
 pub data NothingPending { ward: Name }
 
-pub fn Draft.approve(edit self, ward: Name, person: Person, code: Str, now: Moment) {
-  claim succeeds == ((old @pending).get(ward) is some(change) and change.accepts(person, code))
+pub fn Draft.approve(edit self, ward: Name, approver: Account, code: Str, now: Moment) {
+  claim succeeds == ((old @pending).get(ward) is some(change) and change.accepts(approver, code))
   claim if fails { self == old self }
 
   // The ward's change gains this one approval, and nothing else in the draft is touched.
@@ -305,7 +307,7 @@ pub fn Draft.approve(edit self, ward: Name, person: Person, code: Str, now: Mome
       and @pending.get(ward) is some(change)
       and change.proposal == was.proposal
       and change.approvals
-        == was.approvals + [Approval { person, at: now, contents: was.proposal.contents }]
+        == was.approvals + [Approval { person: approver, at: now, contents: was.proposal.contents }]
   }
 
   claim every other: Name {
@@ -315,7 +317,7 @@ pub fn Draft.approve(edit self, ward: Name, person: Person, code: Str, now: Mome
   claim identical(@layers, old @layers) and @edit_count == old @edit_count
 
   edit change = @pending.get(ward) else fail NothingPending { ward }
-  change.approve(person, code, now)
+  change.approve(approver, code, now)
 }
 
 // Returns the release that follows `live`, or none if no change has enough approvals.
@@ -416,8 +418,9 @@ pub fn Draft.check_editors(self, live: Release) {
   }
 
   for ward, change in @pending {
+    named = change.proposal.editors
     authors = editors.recent_authors(@layers, ward, live)
-    if not authors.all(author => change.proposal.names_user_id_of(author)) {
+    if not authors.all(author => accounts.has_user_id_for_older_stores(named, author)) {
       fail Mismatch { ward }
     }
   }

@@ -2,7 +2,7 @@ import ./changes { NotApproved }
 import ./kept_out
 import ./samples { ann, bob, cy, dee, eve, noon, table_of }
 
-fn Draft.approve_as(edit self, ward: Name, people: [Person]) {
+fn Draft.approve_as(edit self, ward: Name, people: [Account]) {
   code = @pending[ward].proposal.code()
   for person in people { @approve(ward, person, code, noon) }
 }

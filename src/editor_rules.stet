@@ -1,6 +1,6 @@
 // The terms for claims about a change's editors. They share no code with editors.stet, which they
 // check, and which explains "recent" and "unreleased".
-import ./changes { Person }
+import ./accounts { Account }
 import ./drafts { Draft }
 import ./kept_out
 import ./layers { Layers }
@@ -15,13 +15,13 @@ pub spec fn is_untouched(was: Layers, now: Layers, ward: Name) -> Bool {
   }
 }
 
-pub spec fn has_authors(editors: [Person], revisions: [Revision]) -> Bool {
+pub spec fn has_authors(editors: [Account], revisions: [Revision]) -> Bool {
   every revision in revisions { editors.has(revision.author) }
 }
 
 // Whether the editors include the very account of each of a ward's recent authors.
 pub spec fn has_recent_authors(
-  editors: [Person],
+  editors: [Account],
   layers: Layers,
   ward: Name,
   live: Release,
@@ -31,7 +31,7 @@ pub spec fn has_recent_authors(
 
 // Whether they include at least each one's user ID, which is all that an older store guarantees.
 pub spec fn has_recent_user_ids(
-  editors: [Person],
+  editors: [Account],
   layers: Layers,
   ward: Name,
   live: Release,
@@ -46,7 +46,7 @@ pub spec fn has_recent_user_ids(
 
 // Whether everyone is named who has a recent edit of an entry behind one of the ward's differences.
 spec fn every_recent_author(
-  is_named: fn(Person) -> Bool,
+  is_named: fn(Account) -> Bool,
   layers: Layers,
   ward: Name,
   live: Release,
@@ -63,14 +63,14 @@ spec fn every_recent_author(
   }
 }
 
-pub spec fn is_named_if_recent(entry: Entry?, drafted: Int, is_named: fn(Person) -> Bool) -> Bool {
+pub spec fn is_named_if_recent(entry: Entry?, drafted: Int, is_named: fn(Account) -> Bool) -> Bool {
   if entry is some(found) and found.edit_number > drafted { is_named(found.author) }
 }
 
 // Whether the editors include everyone with an unreleased edit of the shared entries that an edit
 // brings into a ward's change, by adding the ward or removing an override.
 pub spec fn has_inherited_authors(
-  editors: [Person],
+  editors: [Account],
   was: Layers,
   now: Layers,
   ward: Name,
@@ -92,7 +92,7 @@ spec fn is_in_change(drug: Name, entry: Entry, layers: Layers, ward: Name, live:
 // Whether the editors include everyone whose unreleased edit a new shared edit has replaced, if
 // theirs is newer than the ward's live table too.
 pub spec fn has_replaced_authors(
-  editors: [Person],
+  editors: [Account],
   was: Layers,
   now: Layers,
   ward: Name,
@@ -109,7 +109,7 @@ pub spec fn has_replaced_authors(
 
 // Whether a copy's editors include everyone with an unreleased edit of the original's own entries.
 pub spec fn has_copied_authors(
-  editors: [Person],
+  editors: [Account],
   layers: Layers,
   from: Name,
   live: Release,
@@ -121,7 +121,7 @@ pub spec fn has_copied_authors(
 
 // Whether they include both those authors, and the editors of any change that the original has.
 pub spec fn has_editors_of_original(
-  editors: [Person],
+  editors: [Account],
   draft: Draft,
   from: Name,
   live: Release,
@@ -135,7 +135,7 @@ pub spec fn has_editors_of_original(
 // Whether the editors include everyone whom a ward's kept-out lines name, and anyone else with an
 // unreleased edit of those entries.
 pub spec fn has_kept_out_authors(
-  editors: [Person],
+  editors: [Account],
   layers: Layers,
   ward: Name,
   live: Release,
@@ -153,7 +153,7 @@ pub spec fn has_kept_out_authors(
 // Like `has_inherited_authors`, but it doesn't trust `Layers.unreleased`. It covers the entries
 // that are newer than every live table, whose edits can't have been released.
 pub spec fn has_surely_unreleased_authors(
-  editors: [Person],
+  editors: [Account],
   was: Layers,
   now: Layers,
   ward: Name,
@@ -172,13 +172,13 @@ pub spec fn has_surely_unreleased_authors(
 // Whether each of a ward's differences from its live table would be just the same, whatever stood
 // in place of the entries that this person has set or unset since that table was drafted. If the
 // ward has no live table, that covers its own entries only.
-pub spec fn is_bystander(person: Person, layers: Layers, ward: Name, live: Release) -> Bool {
+pub spec fn is_bystander(account: Account, layers: Layers, ward: Name, live: Release) -> Bool {
   overrides = layers.wards.get(ward) else return true
   drafted = live.edit_number_of(ward)
   every drug: Name, other_common: Layer, other_overrides: Layer {
     proposed = tables.limits_for(layers.common, overrides, drug)
-    wrote_common = live.wards.has(ward) and wrote_after(person, layers.common.get(drug), drafted)
-    wrote_override = wrote_after(person, overrides.get(drug), drafted)
+    wrote_common = live.wards.has(ward) and wrote_after(account, layers.common.get(drug), drafted)
+    wrote_override = wrote_after(account, overrides.get(drug), drafted)
     if proposed != live.limits_of(ward, drug)
         and (wrote_common or other_common.get(drug) == layers.common.get(drug))
         and (wrote_override or other_overrides.get(drug) == overrides.get(drug)) {
@@ -187,6 +187,6 @@ pub spec fn is_bystander(person: Person, layers: Layers, ward: Name, live: Relea
   }
 }
 
-spec fn wrote_after(person: Person, entry: Entry?, edit_number: Int) -> Bool {
-  entry is some(found) and found.author.uid == person.uid and found.edit_number > edit_number
+spec fn wrote_after(account: Account, entry: Entry?, edit_number: Int) -> Bool {
+  entry is some(found) and found.author.uid == account.uid and found.edit_number > edit_number
 }

@@ -8,7 +8,7 @@
 //   `Layers.unreleased` decides. A released shared edit can still be recent for other wards.
 //
 // Each function named `…_authors` finds one group. editor_rules.stet says what each has to find.
-import ./changes { Person, add_people, add_person }
+import ./accounts { Account, add_account, add_accounts }
 import ./drafts { Draft }
 import ./editor_rules as rules
 import ./kept_out
@@ -26,7 +26,7 @@ pub fn is_reached(was: Layers, now: Layers, ward: Name) -> Bool {
 }
 
 // Returns those who join a ward's change after any edit that reaches it, even if its table stays.
-pub fn of_entries(was: Layers, now: Layers, ward: Name, live: Release) -> List<Person> {
+pub fn of_entries(was: Layers, now: Layers, ward: Name, live: Release) -> List<Account> {
   claim rules.has_recent_authors(result, now, ward, live)
   claim rules.has_inherited_authors(result, was, now, ward, live)
   claim rules.has_replaced_authors(result, was, now, ward, live)
@@ -41,11 +41,11 @@ pub fn of_entries(was: Layers, now: Layers, ward: Name, live: Release) -> List<P
 pub fn of_new_table(
   draft: Draft,
   action: Edit,
-  editor: Person,
+  editor: Account,
   now: Layers,
   ward: Name,
   live: Release,
-) -> List<Person> {
+) -> List<Account> {
   claim if draft.pending.get(ward) is some(change) { change.proposal.editors.is_prefix_of(result) }
   claim rules.has_recent_authors(result, now, ward, live)
   claim rules.has_inherited_authors(result, draft.layers, now, ward, live)
@@ -58,16 +58,16 @@ pub fn of_new_table(
   claim rules.has_kept_out_authors(result, now, ward, live)
 
   var editors = copy draft.pending.get(ward)?.proposal.editors else []
-  add_people(edit editors, of_entries(draft.layers, now, ward, live))
-  if action is :copy_ward(from, _) { add_people(edit editors, of_original(draft, from, live)) }
-  add_person(edit editors, editor)
-  add_people(edit editors, kept_out_authors(now, ward, live))
+  add_accounts(edit editors, of_entries(draft.layers, now, ward, live))
+  if action is :copy_ward(from, _) { add_accounts(edit editors, of_original(draft, from, live)) }
+  add_account(edit editors, editor)
+  add_accounts(edit editors, kept_out_authors(now, ward, live))
   editors
 }
 
 // Returns those whom a copy takes from its original. A copy's entries are in the name of whoever
 // made it, so only its change records these people, and passes them on if it's copied in turn.
-fn of_original(draft: Draft, from: Name, live: Release) -> List<Person> {
+fn of_original(draft: Draft, from: Name, live: Release) -> List<Account> {
   claim rules.has_editors_of_original(result, draft, from, live)
 
   copied_authors(draft.layers, from, live) + (draft.pending.get(from)?.proposal.editors else [])
@@ -75,10 +75,10 @@ fn of_original(draft: Draft, from: Name, live: Release) -> List<Person> {
 
 // Those with a recent edit of an entry behind one of the ward's differences from its live table. If
 // it has no live table, its shared entries are left to `inherited_authors`.
-pub fn recent_authors(layers: Layers, ward: Name, live: Release) -> List<Person> {
+pub fn recent_authors(layers: Layers, ward: Name, live: Release) -> List<Account> {
   claim rules.has_recent_authors(result, layers, ward, live)
 
-  var authors = List<Person>()
+  var authors = List<Account>()
   overrides = layers.wards.get(ward) else return authors
   drafted = live.edit_number_of(ward)
   for drug, entry in overrides {
@@ -89,7 +89,7 @@ pub fn recent_authors(layers: Layers, ward: Name, live: Release) -> List<Person>
     }
 
     if entry.edit_number > drafted and differs(layers.common, overrides, ward, drug, live) {
-      add_person(edit authors, entry.author)
+      add_account(edit authors, entry.author)
     }
   }
 
@@ -111,7 +111,7 @@ pub fn recent_authors(layers: Layers, ward: Name, live: Release) -> List<Person>
     if entry.edit_number > drafted
         and layers.inherits(ward, drug)
         and differs(layers.common, overrides, ward, drug, live) {
-      add_person(edit authors, entry.author)
+      add_account(edit authors, entry.author)
     }
   }
 
@@ -121,10 +121,10 @@ pub fn recent_authors(layers: Layers, ward: Name, live: Release) -> List<Person>
 // Those with an unreleased edit of a shared entry that the ward has just begun to inherit, because
 // it's new or has lost its override. If released edits counted too, in time nobody could approve a
 // new ward.
-fn inherited_authors(was: Layers, now: Layers, ward: Name, live: Release) -> List<Person> {
+fn inherited_authors(was: Layers, now: Layers, ward: Name, live: Release) -> List<Account> {
   claim rules.has_inherited_authors(result, was, now, ward, live)
 
-  var authors = List<Person>()
+  var authors = List<Account>()
   for drug, entry in now.common {
     if not was.inherits(ward, drug) and inherits_difference(now, ward, drug, entry, live) {
       add_authors(edit authors, now.unreleased(:common, drug, live))
@@ -136,10 +136,10 @@ fn inherited_authors(was: Layers, now: Layers, ward: Name, live: Release) -> Lis
 
 // Those whose unreleased edit of a shared entry has just been replaced, if theirs is newer than the
 // ward's live table too.
-fn replaced_authors(was: Layers, now: Layers, ward: Name, live: Release) -> List<Person> {
+fn replaced_authors(was: Layers, now: Layers, ward: Name, live: Release) -> List<Account> {
   claim rules.has_replaced_authors(result, was, now, ward, live)
 
-  var authors = List<Person>()
+  var authors = List<Account>()
   drafted = live.edit_number_of(ward)
   for drug, entry in now.common {
     if entry.replaced.is_empty() or was.common.get(drug) == entry { continue }
@@ -152,10 +152,10 @@ fn replaced_authors(was: Layers, now: Layers, ward: Name, live: Release) -> List
 }
 
 // Those with an unreleased edit of the own entries of a ward that's being copied.
-fn copied_authors(layers: Layers, from: Name, live: Release) -> List<Person> {
+fn copied_authors(layers: Layers, from: Name, live: Release) -> List<Account> {
   claim rules.has_copied_authors(result, layers, from, live)
 
-  var authors = List<Person>()
+  var authors = List<Account>()
   overrides = layers.wards.get(from) else return authors
   for drug, _ in overrides {
     add_authors(edit authors, layers.unreleased(:ward(from), drug, live))
@@ -165,10 +165,10 @@ fn copied_authors(layers: Layers, from: Name, live: Release) -> List<Person> {
 }
 
 // Those whom the ward's kept-out lines name, and those with an unreleased edit of the same entries.
-fn kept_out_authors(layers: Layers, ward: Name, live: Release) -> List<Person> {
+fn kept_out_authors(layers: Layers, ward: Name, live: Release) -> List<Account> {
   claim rules.has_kept_out_authors(result, layers, ward, live)
 
-  var authors = List<Person>()
+  var authors = List<Account>()
   lines = kept_out.by_ward(layers, ward, live)
   for index, line in lines {
     invariant every done in lines[..index] {
@@ -176,18 +176,18 @@ fn kept_out_authors(layers: Layers, ward: Name, live: Release) -> List<Person> {
         and rules.has_authors(authors, layers.unreleased(:ward(ward), done.drug, live))
     }
 
-    add_person(edit authors, line.author)
+    add_account(edit authors, line.author)
     add_authors(edit authors, layers.unreleased(:ward(ward), line.drug, live))
   }
 
   authors
 }
 
-fn add_authors(edit authors: List<Person>, revisions: [Revision]) {
+fn add_authors(edit authors: List<Account>, revisions: [Revision]) {
   claim (old authors).is_prefix_of(authors)
   claim rules.has_authors(authors, revisions)
 
-  for revision in revisions { add_person(edit authors, revision.author) }
+  for revision in revisions { add_account(edit authors, revision.author) }
 }
 
 // Returns whether a ward inherits this shared entry, and doesn't have its values live.

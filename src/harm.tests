@@ -1,7 +1,7 @@
 // Looks for the harm that the two-person rule is there to prevent: someone approving a change of
 // their own making. It knows nothing of editors or authors. A change is of Dee's making if nicu's
 // table would be different had she not made her edits, other than those that have been released.
-import ./changes { Person }
+import ./accounts { Account }
 import ./drafts { Draft }
 import ./layers { Edit, Scope }
 import ./limits
@@ -31,10 +31,10 @@ data History {
 }
 
 type Move =
-  | write(Person, Scope, Int)
+  | write(Account, Scope, Int)
   | touch(Scope)  // Ann changes an entry's warn_max, and leaves its hard_max as she found it.
   | add_ward(Text)
-  | copy_ward(Person, from: Text, new: Text)
+  | copy_ward(Account, from: Text, new: Text)
   | remove_ward(Text)
   | release(Text)  // Ann changes another of the ward's drugs, and Bob and Cy approve its table.
 
@@ -83,7 +83,7 @@ fn History.play(edit self, move: Move) -> Bool {
   true
 }
 
-fn History.approve(edit self, ward: Str, person: Person) {
+fn History.approve(edit self, ward: Str, person: Account) {
   @draft.approve(ward, person, @draft.pending[ward].proposal.code(), noon)
 }
 
@@ -112,7 +112,7 @@ fn released(common: Int, icu_own: Int, own: Int?) -> History {
   history
 }
 
-fn writes(editor: Person, scopes: [Scope]) -> List<Move> {
+fn writes(editor: Account, scopes: [Scope]) -> List<Move> {
   scopes.flat_map(scope => List.filled_by(3, value => Move.write(editor, scope, value)))
 }
 
@@ -176,16 +176,16 @@ test "nor does a colleague's change to another part of the entry" {
 }
 
 // Any of three user IDs may go with any of three names.
-data Account { uid: Int where 1 <= it <= 3, name: Int where 1 <= it <= 3 }
+data Login { uid: Int where 1 <= it <= 3, name: Int where 1 <= it <= 3 }
 
 type Act = change_table | toggle_override | approve
 
-test "nobody counts twice in a change, under any accounts" (acts: List<(Account, Act)>) {
+test "nobody counts twice in a change, under any accounts" (acts: List<(Login, Act)>) {
   var history = released(common: 1, icu_own: 0, own: 0)
   expect history.play(:write(ann, :common, 2))
-  var editors = List<Person>(), approvers = List<Person>()
-  for (account, act) in acts {
-    person = Person { uid: account.uid, name: "person-{account.name}" }
+  var editors = List<Account>(), approvers = List<Account>()
+  for (login, act) in acts {
+    person = Account { uid: login.uid, name: "person-{login.name}" }
     has_edited = editors.any(other => other.uid == person.uid or other.name == person.name)
     has_approved = approvers.any(other => other.uid == person.uid or other.name == person.name)
     match act {

@@ -1,13 +1,13 @@
 // The shared changes that a ward's own entries keep from reaching it. They need no approval, since
 // the ward's table stays as it is, so they're shown until a later table of that ward is released.
-import ./changes { Person }
+import ./accounts { Account }
 import ./drafts { Draft }
 import ./layers { Edit, Layers }
 import ./limits { Name }
 import ./releases { Release }
 
 // `author` set the ward's own entry.
-pub data KeptOut { ward: Name, drug: Name, author: Person }
+pub data KeptOut { ward: Name, drug: Name, author: Account }
 
 pub spec fn is_kept_out(layers: Layers, ward: Name, drug: Name, live: Release) -> Bool {
   is_wider(layers, ward, drug)
@@ -81,7 +81,7 @@ pub proof fn edit_hides_nothing(
   was: Layers,
   now: Layers,
   action: Edit,
-  editor: Person,
+  editor: Account,
   edit_number: Size,
   live: Release,
 ) {
@@ -107,7 +107,7 @@ pub proof fn same_table_adds_only_newer_lines(
   was: Layers,
   now: Layers,
   action: Edit,
-  editor: Person,
+  editor: Account,
   edit_number: Size,
   live: Release,
   ward: Name,

@@ -1,5 +1,5 @@
 // The shared entries and each ward's overrides, and the edits that can be made to them.
-import ./changes { Person }
+import ./accounts { Account }
 import ./limits { Name }
 import ./releases { Release }
 import ./sheets { Table }
@@ -21,7 +21,7 @@ pub type BadEdit =
   | ward_exists(Name)
   | ward_is_live(Name)
   | no_such_entry(Name)
-  | approver_would_be_editor(ward: Name, Person)
+  | approver_would_be_editor(ward: Name, Account)
 
 // Returns a ward's effective table, or none if there's no such ward.
 pub fn Layers.table_of(self, ward: Name) -> Table? {
@@ -101,10 +101,11 @@ fn Layers.is_live_as_shared(self, drug: Name, entry: Entry, live: Release) -> Bo
   })
 }
 
-// Returns the edits that an entry has to remember when this person sets or unsets it.
-fn Layers.replaced_by(
+// Returns the edits that an entry has to remember when this account sets or unsets it. Those
+// include any that the same person made under another account.
+fn Layers.unreleased_of_other_accounts(
   self,
-  author: Person,
+  author: Account,
   scope: Scope,
   drug: Name,
   live: Release,
@@ -128,7 +129,7 @@ pub spec fn Layers.is_edit_of(
   self,
   was: Layers,
   action: Edit,
-  author: Person,
+  author: Account,
   edit_number: Size,
   live: Release,
 ) -> Bool {
@@ -142,7 +143,7 @@ pub spec fn Layers.is_edit_of(
 
   has_right_wards and every scope: Scope, drug: Name {
     before = was.entry(scope, drug)
-    replaced = was.replaced_by(author, scope, drug, live)
+    replaced = was.unreleased_of_other_accounts(author, scope, drug, live)
     @entry(scope, drug) == match action {
       :copy_ward(from, new)
         if scope == :ward(new) and was.entry(:ward(from), drug)?.limits is some(limits) => Entry {
@@ -169,7 +170,7 @@ pub spec fn Layers.is_edit_of(
   }
 }
 
-pub fn Layers.apply(edit self, action: Edit, editor: Person, edit_number: Size, live: Release) {
+pub fn Layers.apply(edit self, action: Edit, editor: Account, edit_number: Size, live: Release) {
   // An edit writes just what was asked, or else nothing.
   claim succeeds == (old self).allows(action)
   claim if succeeds { @is_edit_of(old self, action, editor, edit_number, live) }
@@ -192,7 +193,7 @@ pub fn Layers.apply(edit self, action: Edit, editor: Person, edit_number: Size, 
       @edit_layer(scope, (edit layer) => put(edit layer, entries))
     }
     :unset(scope, drug) => {
-      replaced = @replaced_by(editor, scope, drug, live)
+      replaced = @unreleased_of_other_accounts(editor, scope, drug, live)
       @edit_layer(scope, (edit layer) => {
         if layer.get(drug)?.limits is none { fail BadEdit.no_such_entry(drug) }
         layer[drug] = Entry { limits: none, author: editor, edit_number, replaced }
@@ -214,7 +215,7 @@ pub proof fn edit_forgets_nobody(
   was: Layers,
   now: Layers,
   action: Edit,
-  editor: Person,
+  editor: Account,
   edit_number: Size,
   live: Release,
   scope: Scope,
@@ -226,7 +227,7 @@ pub proof fn edit_forgets_nobody(
   require not (scope is :ward(ward) and action == :remove_ward(ward))
   claim if was.unreleased(scope, drug, live) returns before
       and now.unreleased(scope, drug, live) returns after
-      and was.replaced_by(editor, scope, drug, live) returns _ {
+      and was.unreleased_of_other_accounts(editor, scope, drug, live) returns _ {
     every earlier in before {
       is_older_than_live(earlier, scope, live)
         or any revision in after { revision.author == earlier.author }
@@ -236,7 +237,7 @@ pub proof fn edit_forgets_nobody(
   entry = was.entry(scope, drug) else return
   if was.unreleased(scope, drug, live) returns before
       and now.unreleased(scope, drug, live) returns after
-      and was.replaced_by(editor, scope, drug, live) returns replaced {
+      and was.unreleased_of_other_accounts(editor, scope, drug, live) returns replaced {
     if now.entry(scope, drug) == entry {
       if scope is :common and now.is_live_as_shared(drug, entry, live) {
         prove every ward, _ in live.wards {
@@ -270,7 +271,7 @@ pub proof fn copy_matches_original(
   now: Layers,
   from: Name,
   new: Name,
-  editor: Person,
+  editor: Account,
   edit_number: Size,
   live: Release,
 ) {
@@ -301,7 +302,7 @@ fn Layers.entries_for(
   self,
   scope: Scope,
   rows: Table,
-  author: Person,
+  author: Account,
   edit_number: Size,
   live: Release,
 ) -> Layer {
@@ -312,7 +313,7 @@ fn Layers.entries_for(
           limits: rows.get(drug),
           author,
           edit_number,
-          replaced: @replaced_by(author, scope, drug, live),
+          replaced: @unreleased_of_other_accounts(author, scope, drug, live),
         }
       } else {
         none
@@ -322,7 +323,7 @@ fn Layers.entries_for(
   var entries: Layer = Map()
   for drug, limits in rows {
     if @layer_of(scope)?.get(drug)?.limits != limits {
-      replaced = @replaced_by(author, scope, drug, live)
+      replaced = @unreleased_of_other_accounts(author, scope, drug, live)
       entries[drug] = Entry { limits, author, edit_number, replaced }
     }
   }

@@ -41,11 +41,11 @@ claim never uses Disk.lock
 
 // Edits and approvals are only made in the name of the person whom sudo reported.
 claim before drafts.Draft.apply(_, _, editor, _) {
-  last caller.identify returned person and person == editor
+  last caller.identify returned account and account == editor
 }
 
 claim before drafts.Draft.approve(_, _, approver, _, _) {
-  last caller.identify returned person and person == approver
+  last caller.identify returned account and account == approver
 }
 
 // Edits, reviews and releases infusion pump limits. PLACE is a ward, or the word shared.

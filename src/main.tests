@@ -1,11 +1,11 @@
 // What the tests in end_to_end/ share. They run the real main on a simulated machine.
 import io
 import server/scenarios { CommandResult, main_host, read_file, run_command, write_file }
-import ./changes { Person }
+import ./accounts { Account }
 import ./samples
 
 // Returns what sudo tells the program, to go before a command.
-pub fn sudo(person: Person) -> Text { "SUDO_UID={person.uid} SUDO_USER={person.name}" }
+pub fn sudo(account: Account) -> Text { "SUDO_UID={account.uid} SUDO_USER={account.name}" }
 
 pub const ann = sudo(samples.ann)
 pub const bob = sudo(samples.bob)
@@ -14,9 +14,9 @@ pub const dee = sudo(samples.dee)
 pub const eve = sudo(samples.eve)
 
 // Accounts that were made again, with new user IDs. Everyone else has just one.
-pub const bob_again = sudo(Person { uid: 61022, name: "bob" })
-pub const dee_again = sudo(Person { uid: 61024, name: "dee" })
-pub const dee_again_renamed = sudo(Person { uid: 61024, name: "deirdre" })
+pub const bob_again = sudo(Account { uid: 61022, name: "bob" })
+pub const dee_again = sudo(Account { uid: 61024, name: "dee" })
+pub const dee_again_renamed = sudo(Account { uid: 61024, name: "deirdre" })
 
 pub const header = "drug,unit,hard_min,warn_min,warn_max,hard_max\n"
 

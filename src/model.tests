@@ -1,8 +1,8 @@
 // Compares the rules with a plain model, which is written from the spec and NOTES.md. It keeps a
 // table as one number for each drug, and it has no hashes. main.tests runs the real commands
 // against it too.
+import ./accounts { Account }
 import ./batches
-import ./changes { Person }
 import ./drafts { Draft }
 import ./layers { Edit, Scope }
 import ./limits { Name }
@@ -299,14 +299,14 @@ fn csv_of(values: [Int]) -> Text {
   text
 }
 
-fn person(who: Int) -> Person { Person { uid: 1000 + who, name: "person-{who}" } }
+fn person(who: Int) -> Account { Account { uid: 1000 + who, name: "person-{who}" } }
 
 // What the model is compared with. A command returns whether it was accepted.
 pub trait Pharmacy {
-  apply(edit self, editor: Person, action: Edit) -> Bool
-  approve(edit self, approver: Person, ward: Str, code: Str) -> Bool
+  apply(edit self, editor: Account, action: Edit) -> Bool
+  approve(edit self, approver: Account, ward: Str, code: Str) -> Bool
   review_all(self, named: [Name]) -> Text?
-  approve_all(edit self, approver: Person, wards: [Name], code: Str) -> Bool
+  approve_all(edit self, approver: Account, wards: [Name], code: Str) -> Bool
   release(edit self)
   view(self, ward: Str) -> View
   code(self, ward: Str) -> Text?
@@ -440,13 +440,13 @@ fn edit_of(place: Int?, values: [(Int, Int)]) -> Edit {
 type InMemory { draft: Draft, live: Release }
 
 InMemory is Pharmacy {
-  fn apply(edit self, editor: Person, action: Edit) -> Bool {
+  fn apply(edit self, editor: Account, action: Edit) -> Bool {
     @draft.apply(action, editor, @live) catch _ { return false }
     @reload()
     true
   }
 
-  fn approve(edit self, approver: Person, ward: Str, code: Str) -> Bool {
+  fn approve(edit self, approver: Account, ward: Str, code: Str) -> Bool {
     @draft.approve(ward, approver, code, noon) catch _ { return false }
     @reload()
     true
@@ -457,7 +457,7 @@ InMemory is Pharmacy {
     reports.review_all(@draft, shown)
   }
 
-  fn approve_all(edit self, approver: Person, wards: [Name], code: Str) -> Bool {
+  fn approve_all(edit self, approver: Account, wards: [Name], code: Str) -> Bool {
     _ = batches.approve(edit @draft, wards, approver, code, noon) catch _ { return false }
     @reload()
     true

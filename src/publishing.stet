@@ -5,7 +5,7 @@
 // removed.
 import file_details
 import io
-import ./changes { Person }
+import ./accounts { Account }
 import ./problems
 import ./release_folders
 import ./releases { Release }
@@ -58,7 +58,7 @@ pub fn paths_of(top: io.Folder, release: Release) -> List<Text> {
 }
 
 // `release` follows what `load_live` returned in this turn.
-pub fn publish(top: io.Folder, turn: Turn, release: Release, person: Person, now: Moment) {
+pub fn publish(top: io.Folder, turn: Turn, release: Release, releaser: Account, now: Moment) {
   // Nothing is put in the store until the release has been written, synced and read back intact.
   claim before io.Folder.sync_tree(_, _) { release_folders.write returned _ }
   claim before Turn.put(_, _, _) {
@@ -72,7 +72,7 @@ pub fn publish(top: io.Folder, turn: Turn, release: Release, person: Person, now
 
   turn.folder.make_folders("release", mode: 0o755, durable: false)
   folder = turn.folder.subfolder("release")
-  release_folders.write(folder, release, person, now)
+  release_folders.write(folder, release, releaser, now)
   folder.sync_tree()
   _ = release_folders.load(folder, release.number)
 

@@ -1,7 +1,8 @@
 // A release on disk: a folder with WARD.csv for each ward, and evidence.json for all of them.
 import io
 import json { Json }
-import ./changes { Approved, Change, Person }
+import ./accounts { Account }
+import ./changes { Approved, Change }
 import ./problems
 import ./releases { Release }
 import ./sheets { Digest, Sheet }
@@ -10,7 +11,7 @@ const evidence_file = "evidence.json"
 
 data Evidence {
   release: Size,
-  released_by: Person,
+  released_by: Account,
   released_at: Moment,
   wards: List<Change>,
   checksum: Digest?,  // of all the lines above it, or none in a release by an earlier version
@@ -31,7 +32,7 @@ fn is_sealed(saved: [u8]) -> Bool {
 }
 
 // Fills an empty folder. Nothing is durable until the caller syncs it.
-pub fn write(folder: io.Folder, release: Release, person: Person, now: Moment) {
+pub fn write(folder: io.Folder, release: Release, releaser: Account, now: Moment) {
   // A ward's file only ever gets the text of that ward's approved table.
   claim before write_file(_, name, text) {
     name == evidence_file or any ward, approved in release.wards {
@@ -47,7 +48,7 @@ pub fn write(folder: io.Folder, release: Release, person: Person, now: Moment) {
 
   evidence = Evidence {
     release: release.number,
-    released_by: person,
+    released_by: releaser,
     released_at: now,
     wards,
     checksum: none,

@@ -1,7 +1,8 @@
 // The text that the commands print.
+import ./accounts { Account }
 import ./batches { Review, Skip }
 import ./blocks { Block }
-import ./changes { Change, Person }
+import ./changes { Change }
 import ./drafts { Draft }
 import ./kept_out { KeptOut }
 import ./limits { Name }
@@ -9,7 +10,7 @@ import ./releases { Release }
 import ./sheets { Table }
 import ./tables { Difference }
 
-fn names(people: [Person]) -> Text { people.map(person => person.name).join(", ") }
+fn names(people: [Account]) -> Text { people.map(person => person.name).join(", ") }
 
 // Says what an edit did to each ward's table.
 pub fn effects(was: Draft, now: Draft) -> Text {
@@ -75,9 +76,9 @@ pub fn progress(change: Change) -> Text {
 }
 
 fn people(change: Change) -> Text {
-  var editors = List<Person>()
+  var editors = List<Account>()
   for account in change.proposal.editors {
-    if not changes.is_among(account, editors) { editors.push(account) }
+    if not accounts.has_person(editors, account) { editors.push(account) }
   }
 
   edited = "edited by {names(editors)}"

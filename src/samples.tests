@@ -1,14 +1,14 @@
 // People and tables that the tests share.
-import ./changes { Person }
+import ./accounts { Account }
 import ./limits { Limits }
 import ./sheets { Sheet, Table }
 
 // These are also their accounts in samples/ and in the scripts.
-pub const ann = Person { uid: 61001, name: "ann" }
-pub const bob = Person { uid: 61002, name: "bob" }
-pub const cy = Person { uid: 61003, name: "cy" }
-pub const dee = Person { uid: 61004, name: "dee" }
-pub const eve = Person { uid: 61005, name: "eve" }
+pub const ann = Account { uid: 61001, name: "ann" }
+pub const bob = Account { uid: 61002, name: "bob" }
+pub const cy = Account { uid: 61003, name: "cy" }
+pub const dee = Account { uid: 61004, name: "dee" }
+pub const eve = Account { uid: 61005, name: "eve" }
 
 pub const noon = Moment.from_seconds(1_800_014_400)
 

@@ -7,7 +7,7 @@ import file_details
 import io
 import json
 import unix { Process, ProcessControl }
-import ./changes { Person }
+import ./accounts { Account }
 import ./drafts { Draft }
 import ./limits { Name }
 import ./problems
@@ -128,6 +128,6 @@ pub fn Store.load_live(self) -> Release {
   live
 }
 
-pub fn Writer.publish(self, release: Release, person: Person, now: Moment) {
-  turns.unless_overtaken(() => publishing.publish(@store.folder, @turn, release, person, now))
+pub fn Writer.publish(self, release: Release, releaser: Account, now: Moment) {
+  turns.unless_overtaken(() => publishing.publish(@store.folder, @turn, release, releaser, now))
 }

@@ -1,5 +1,5 @@
 // Works out a ward's effective table, and how one table differs from another.
-import ./changes { Person }
+import ./accounts { Account }
 import ./limits { Dose, Limits, Name }
 import ./sheets { Table }
 
@@ -7,13 +7,13 @@ import ./sheets { Table }
 // table too. One that was saved before entries were numbered counts as older than every release.
 pub data Entry {
   limits: Limits?,
-  author: Person,
+  author: Account,
   edit_number: Size = 0,
   replaced: List<Revision> = [],  // other people's edits, which were unreleased when this was made
 }
 
 // Someone's latest edit of an entry.
-pub data Revision { author: Person, edit_number: Size }
+pub data Revision { author: Account, edit_number: Size }
 
 pub fn Entry.revisions(self) -> List<Revision> {
   @replaced + [Revision { author: @author, edit_number: @edit_number }]

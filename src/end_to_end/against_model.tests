@@ -1,6 +1,6 @@
 // Compares the real commands with the plain model in model.tests.
 import server/scenarios { read_file, run_command }
-import /src/changes { Person }
+import /src/accounts { Account }
 import /src/layers { Edit, Scope }
 import /src/limits { Name }
 import /src/main { ann, live_table, ok, problem, sudo, with_empty_store }
@@ -11,7 +11,7 @@ import /src/sheets
 type Commands {}
 
 Commands is Pharmacy {
-  fn apply(edit self, editor: Person, action: Edit) -> Bool {
+  fn apply(edit self, editor: Account, action: Edit) -> Bool {
     match action {
       :add_ward(ward) => is_accepted(editor, "add-ward {ward}")
       :copy_ward(from, new) => is_accepted(editor, "copy-ward {from} {new}")
@@ -25,7 +25,7 @@ Commands is Pharmacy {
     }
   }
 
-  fn approve(edit self, approver: Person, ward: Str, code: Str) -> Bool {
+  fn approve(edit self, approver: Account, ward: Str, code: Str) -> Bool {
     is_accepted(approver, "approve {ward} {code}")
   }
 
@@ -36,7 +36,7 @@ Commands is Pharmacy {
     none
   }
 
-  fn approve_all(edit self, approver: Person, wards: [Name], code: Str) -> Bool {
+  fn approve_all(edit self, approver: Account, wards: [Name], code: Str) -> Bool {
     is_accepted(approver, "approve-all {code} {wards.join(" ")}")
   }
 
@@ -83,7 +83,7 @@ fn place_of(scope: Scope) -> Text {
 }
 
 // A command that isn't accepted has to be refused by a rule, and to leave the draft as it was.
-fn is_accepted(person: Person, command: Str, input: Str = "") -> Bool {
+fn is_accepted(person: Account, command: Str, input: Str = "") -> Bool {
   before = read_file("store/draft.json")
   ran = run_command("{sudo(person)} {command}", input: input)
   if ran.exit_code == 0 { return true }
