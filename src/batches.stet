@@ -11,7 +11,7 @@ import ./releases { Release }
 import ./sheets { Digest }
 
 // What a reviewer is shown. The wards are in order of name.
-pub data Review { wards: List<Name>, blocks: Blocks, overridden: List<KeptOut>, code: Digest }
+pub data Review { wards: List<Name>, blocks: Blocks, kept_out: List<KeptOut>, code: Digest }
 
 // Reviews the named wards, or if none is named, every ward that still needs an approval.
 pub fn review(draft: Draft, named: [Name], live: Release) -> Review {
@@ -44,7 +44,7 @@ pub fn review(draft: Draft, named: [Name], live: Release) -> Review {
   claim if succeeds {
     every ward: Name {
       if named.is_empty() or named.has(ward) {
-        kept_out.lists_all(result.overridden, draft.layers, ward, live)
+        kept_out.lists_all(result.kept_out, draft.layers, ward, live)
       }
     }
   }
@@ -59,8 +59,12 @@ pub fn review(draft: Draft, named: [Name], live: Release) -> Review {
 
   // A ward with no change can keep a shared one out too, so it's listed unless others were named.
   listed = if named.is_empty() { draft.layers.wards.keys().sorted() } else { named.sorted() }
-  overridden = kept_out.by_wards(draft.layers, listed, live)
-  Review { blocks: blocks.gather(draft.layers, wards, live), wards, overridden, code }
+  Review {
+    blocks: blocks.gather(draft.layers, wards, live),
+    wards,
+    kept_out: kept_out.by_wards(draft.layers, listed, live),
+    code,
+  }
 }
 
 spec fn code_line(draft: Draft, ward: Name) -> [u8] {

@@ -49,9 +49,9 @@ pub fn import_csv(path: Path, scope: Scope) -> Text {
 
 pub fn show(path: Path, scope: Scope, only_overrides: Bool) -> Text {
   draft = store.open_to_read(path).load().draft
-  :ward(ward) = scope else return sheets.to_csv(tables.effective(draft.layers.common, Map()))
+  :ward(ward) = scope else return sheets.to_csv(tables.rows_of(draft.layers.common))
   overrides = draft.layers.wards.get(ward) else fail problems.refused(explain(:no_such_ward(ward)))
-  if only_overrides { return sheets.to_csv(tables.effective(Map(), overrides)) }
+  if only_overrides { return sheets.to_csv(tables.rows_of(overrides)) }
   sheets.to_csv(tables.effective(draft.layers.common, overrides))
 }
 
@@ -74,18 +74,21 @@ pub fn review(path: Path, ward: Name) -> Text {
 
   State { draft, live } = store.open_to_read(path).load()
   proposed = draft.layers.table_of(ward) else fail problems.refused(explain(:no_such_ward(ward)))
-  overridden = kept_out.by_ward(draft.layers, ward, live)
-  change = draft.pending.get(ward) else return reports.no_change(ward, overridden)
-  reports.review(change, live.wards.get(ward)?.sheet.rows else Map(), proposed, overridden)
+  kept_out_changes = kept_out.by_ward(draft.layers, ward, live)
+  change = draft.pending.get(ward) else return reports.review_same_as_live(ward, kept_out_changes)
+  reports.review(change, live.wards.get(ward)?.sheet.rows else Map(), proposed, kept_out_changes)
 }
 
 pub fn review_all(path: Path, named: [Name]) -> Text {
   State { draft, live } = store.open_to_read(path).load()
-  shown = batches.review(draft, named, live) catch e { fail no_change(draft, e.ward, "review") }
+  shown = batches.review(draft, named, live) catch e {
+    fail nothing_pending(draft, e.ward, "review")
+  }
+
   reports.review_all(draft, shown)
 }
 
-fn no_change(draft: drafts.Draft, ward: Name, verb: Str) -> problems.Problem {
+fn nothing_pending(draft: drafts.Draft, ward: Name, verb: Str) -> problems.Problem {
   if not draft.layers.wards.has(ward) { return problems.refused(explain(:no_such_ward(ward))) }
   problems.refused("{ward} has no change to {verb}")
 }
@@ -113,7 +116,7 @@ pub fn approve_all(path: Path, named: [Name], code: Str) -> Text {
   wards = named.sorted()
   skipped = batches.approve(edit draft, wards, approver, code, Clock.now()) catch e {
     fail match e {
-      drafts.NothingPending(missing) => no_change(draft, missing.ward, "approve")
+      drafts.NothingPending(missing) => nothing_pending(draft, missing.ward, "approve")
       batches.Refusal(refusal) => problems.refused(explain_refusal(refusal))
     }
   }

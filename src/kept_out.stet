@@ -1,5 +1,6 @@
 // The shared changes that a ward's own entries keep from reaching it. They need no approval, since
 // the ward's table stays as it is, so they're shown until a later table of that ward is released.
+// Each is a `KeptOut`, and is printed as one *kept-out line*.
 import ./accounts { Account }
 import ./drafts { Draft }
 import ./layers { Edit, Layers }

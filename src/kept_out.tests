@@ -70,22 +70,22 @@ fn History.play(edit self, move: Move) -> Bool {
   true
 }
 
-// Tries every run of up to `depth` moves, and returns how often a warning was due.
+// Tries every run of up to `depth` moves, and returns how often the line was due.
 fn explore(history: History, moves: [Move], depth: Int) -> Int {
   if depth == 0 { return 0 }
-  var warnings = 0
+  var lines_due = 0
   for move in moves {
     var next = copy history
     if not next.play(move) { continue }
     if next.is_news and next.allows_more() {
       expect reports.status(next.draft, next.live).ends_with(line)
-      warnings += 1
+      lines_due += 1
     }
 
-    warnings += explore(next, moves, depth - 1)
+    lines_due += explore(next, moves, depth - 1)
   }
 
-  warnings
+  lines_due
 }
 
 test "no six steps let a ward allow more than a shared change does, unseen or on its author's word" {

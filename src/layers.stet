@@ -5,6 +5,7 @@ import ./releases { Release }
 import ./sheets { Table }
 import ./tables { Entry, Layer, Revision }
 
+// The code calls the shared entries `common`, since `shared` is a word of the language.
 pub data Layers { common: Layer = Map(), wards: Map<Name, Layer> = Map() }
 
 pub type Scope = common | ward(Name)
@@ -184,7 +185,7 @@ pub fn Layers.apply(edit self, action: Edit, editor: Account, edit_number: Size,
     :copy_ward(from, new) => {
       original = @wards.get(from) else fail BadEdit.no_such_ward(from)
       if @wards.has(new) { fail BadEdit.ward_exists(new) }
-      rows = tables.effective(Map(), original)
+      rows = tables.rows_of(original)
       @wards[new] = @entries_for(:ward(new), rows, editor, edit_number, live)
     }
     :remove_ward(ward) => _ = @wards.swap_remove(ward) else fail BadEdit.no_such_ward(ward)
@@ -279,7 +280,7 @@ pub proof fn copy_matches_original(
   require now.is_edit_of(was, :copy_ward(from, new), editor, edit_number, live)
   claim now.wards.has(from) and now.wards.has(new)
   claim now.table_of(new) == now.table_of(from)
-  claim tables.effective(Map(), now.wards[new]) == tables.effective(Map(), now.wards[from])
+  claim tables.rows_of(now.wards[new]) == tables.rows_of(now.wards[from])
 
   prove every drug: Name {
     now.entry(:ward(new), drug)?.limits == now.entry(:ward(from), drug)?.limits

@@ -47,22 +47,18 @@ pub fn status(draft: Draft, live: Release) -> Text {
     "Release {live.number} is live.\n"
   }
 
-  for ward in draft.layers.wards.keys().sorted() {
+  wards = draft.layers.wards.keys().sorted()
+  for ward in wards {
     state = if draft.pending.get(ward) is some(change) { progress(change) } else { "same as live" }
     text.add("{ward}: {state}\n")
   }
 
-  text + all_warnings(draft, live)
+  text + kept_out_lines(kept_out.by_wards(draft.layers, wards, live))
 }
 
-fn all_warnings(draft: Draft, live: Release) -> Text {
-  wards = draft.layers.wards.keys().sorted()
-  wards.map(ward => warnings(kept_out.by_ward(draft.layers, ward, live))).join("")
-}
-
-fn warnings(found: [KeptOut]) -> Text {
+fn kept_out_lines(kept_out: [KeptOut]) -> Text {
   var text = ""
-  for own in found {
+  for own in kept_out {
     text.add("{own.ward}: own {own.drug} (set by {own.author.name}) overrides a shared change\n")
   }
 
@@ -88,12 +84,12 @@ fn people(change: Change) -> Text {
 fn approvers(change: Change) -> Text { names(change.approvals.map(approval => approval.person)) }
 
 // The review of a ward that has no change.
-pub fn no_change(ward: Str, overridden: [KeptOut]) -> Text {
-  "{ward}: same as live\n{warnings(overridden)}"
+pub fn review_same_as_live(ward: Str, kept_out: [KeptOut]) -> Text {
+  "{ward}: same as live\n{kept_out_lines(kept_out)}"
 }
 
 // Shows a reviewer how the proposed table differs from the live one, and how to approve just that.
-pub fn review(change: Change, live: Table, proposed: Table, overridden: [KeptOut]) -> Text {
+pub fn review(change: Change, live: Table, proposed: Table, kept_out: [KeptOut]) -> Text {
   ward = change.proposal.ward
   found = tables.differences(live, proposed)
   var text = "{ward}: {progress(change)}\n\n"
@@ -102,13 +98,13 @@ pub fn review(change: Change, live: Table, proposed: Table, overridden: [KeptOut
 
   unchanged = proposed.size - found.count(difference => difference.now is not none)
   text.add("\n{unchanged.with_noun("other entry is", "other entries are")} unchanged.\n")
-  "{text}{warnings(overridden)}To approve: approve {ward} {change.proposal.code()}\n"
+  "{text}{kept_out_lines(kept_out)}To approve: approve {ward} {change.proposal.code()}\n"
 }
 
 // Shows a reviewer each of several wards' differences once, and how to approve just those.
 pub fn review_all(draft: Draft, shown: Review) -> Text {
-  Review { wards, blocks: found, overridden, code } = shown
-  if wards.is_empty() { return "Nothing to review.\n{warnings(overridden)}" }
+  Review { wards, blocks: found, kept_out, code } = shown
+  if wards.is_empty() { return "Nothing to review.\n{kept_out_lines(kept_out)}" }
   var text = ""
   for ward in wards { text.add("{ward}: {progress(draft.pending[ward])}\n") }
   first_tables = wards.filter(ward => draft.pending[ward].proposal.replaces is none)
@@ -121,7 +117,7 @@ pub fn review_all(draft: Draft, shown: Review) -> Text {
     text.add(describe(entry.key.difference, " in {entry.value.join(", ")}{labels(entry.key)}"))
   }
 
-  "{text}\n{warnings(overridden)}To approve: approve-all {code} {wards.join(" ")}\n"
+  "{text}\n{kept_out_lines(kept_out)}To approve: approve-all {code} {wards.join(" ")}\n"
 }
 
 fn labels(block: Block) -> Text {
@@ -186,7 +182,8 @@ pub fn released(draft: Draft, previous: Release, release: Release?) -> Text {
     }
   }
 
-  text + all_warnings(draft, release else previous)
+  wards = draft.layers.wards.keys().sorted()
+  text + kept_out_lines(kept_out.by_wards(draft.layers, wards, release else previous))
 }
 
 pub fn evidence(live: Release) -> Text {

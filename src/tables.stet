@@ -28,18 +28,26 @@ pub spec fn limits_for(common: Layer, overrides: Layer, drug: Name) -> Limits? {
   if common.get(drug) is some(entry) { entry.limits } else { none }
 }
 
+// Returns the limits that one layer sets itself.
+pub fn rows_of(layer: Layer) -> Table {
+  claim every drug: Name { result.get(drug) == layer.get(drug)?.limits }
+
+  var rows: Table = Map()
+  for drug, entry in layer {
+    invariant every name: Name {
+      rows.get(name) == if _rest.has(name) { none } else { layer.get(name)?.limits }
+    }
+
+    if entry.limits is some(own) { rows[drug] = own }
+  }
+
+  rows
+}
+
 pub fn effective(common: Layer, overrides: Layer) -> Table {
   claim every drug: Name { result.get(drug) == limits_for(common, overrides, drug) }
 
-  var rows: Table = Map()
-  for drug, entry in common {
-    invariant every name: Name {
-      rows.get(name) == if _rest.has(name) { none } else { common.get(name)?.limits }
-    }
-
-    if entry.limits is some(inherited) { rows[drug] = inherited }
-  }
-
+  var rows = rows_of(common)
   for drug, entry in overrides {
     invariant every name: Name {
       rows.get(name)
