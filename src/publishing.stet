@@ -11,6 +11,10 @@ import ./release_folders
 import ./releases { Release }
 import ./turns { Turn }
 
+// Where things wait in a writer's own folder, until they're put in the store.
+const staged_release = "staged-release"
+const empty_folder = "empty-folder"
+
 fn folder_name(number: Size) -> Text { "releases/{number.zero_pad(6)}" }
 
 // Returns the number of the release that a link points to, or none if there's no such link.
@@ -66,29 +70,39 @@ pub fn publish(top: io.Folder, turn: Turn, release: Release, releaser: Account, 
   }
 
   // Each step is durable before the next, or a power cut could leave the folder without `next`.
-  claim before Turn.put(_, staged, _) { staged != "release" or Turn.put(at: "next") returned _ }
-  claim before Turn.put(_, _, at) { at != "live" or Turn.put(name: "release") returned _ }
+  claim before Turn.put(_, name, _) { name != staged_release or Turn.put(at: "next") returned _ }
+  claim before Turn.put(_, _, at) { at != "live" or Turn.put(name: staged_release) returned _ }
   claim if succeeds { Turn.put(at: "live") returned _ }
 
-  turn.folder.make_folders("release", mode: 0o755, durable: false)
-  folder = turn.folder.subfolder("release")
-  release_folders.write(folder, release, releaser, now)
-  folder.sync_tree()
-  _ = release_folders.load(folder, release.number)
-
-  if not top.exists("releases") {
-    turn.folder.make_folders("releases", mode: 0o755, durable: false)
-    turn.put("releases", "releases")
-  }
-
-  name = folder_name(release.number)
-  put_link(turn, "next", name)
-  if top.exists(name) { turn.discard(name) }
-  turn.put("release", name)
-  put_link(turn, "live", name)
+  stage(turn, release, releaser, now)
+  make_live(top, turn, release.number)
 
   // The release is live, even if another writer has overtaken this one and has to do the rest.
   finish(top, turn) catch io.Error { reason: :missing, .. } {}
+}
+
+// Prepares a release in the writer's own folder, and leaves the rest of the store alone.
+fn stage(turn: Turn, release: Release, releaser: Account, now: Moment) {
+  turn.folder.make_folders(staged_release, mode: 0o755, durable: false)
+  folder = turn.folder.subfolder(staged_release)
+  release_folders.write(folder, release, releaser, now)
+  folder.sync_tree()
+  _ = release_folders.load(folder, release.number)
+}
+
+// Moves the staged release to its place, over any that was left unfinished, and points `live` to
+// it.
+fn make_live(top: io.Folder, turn: Turn, number: Size) {
+  if not top.exists("releases") {
+    turn.folder.make_folders(empty_folder, mode: 0o755, durable: false)
+    turn.put(empty_folder, "releases")
+  }
+
+  place = folder_name(number)
+  put_link(turn, "next", place)
+  if top.exists(place) { turn.discard(place) }
+  turn.put(staged_release, place)
+  put_link(turn, "live", place)
 }
 
 fn put_link(turn: Turn, link: Str, target: Str) {

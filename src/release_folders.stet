@@ -19,16 +19,22 @@ data Evidence {
 
 Evidence is Json {
   is_saved = true
+
+  // Only a missing checksum marks an earlier version's release. One that's null is damage.
   null_is_none = false
 }
 
 const checksum_label = `  "checksum": `
 
-// Ends the lines of an evidence file with their checksum.
-fn sealed(lines: Str) -> Text { "{lines}{checksum_label}\"{sheets.digest_of(lines)}\"\n}\n" }
+// Returns an evidence file with the right checksum in place of the one that it has. That has to be
+// its last field, so that `head -n -2 evidence.json | sha256sum` gives the same.
+fn with_checksum(text: Str) -> Text {
+  (lines_above, _) = text.cut_text(checksum_label)
+  "{lines_above}{checksum_label}\"{sheets.digest_of(lines_above)}\"\n}\n"
+}
 
-fn is_sealed(saved: [u8]) -> Bool {
-  saved.utf8() is some(text) and text == sealed(text.cut_text(checksum_label).0)
+fn matches_checksum(saved: [u8]) -> Bool {
+  saved.utf8() is some(text) and text == with_checksum(text)
 }
 
 // Fills an empty folder. Nothing is durable until the caller syncs it.
@@ -51,11 +57,10 @@ pub fn write(folder: io.Folder, release: Release, releaser: Account, now: Moment
     released_by: releaser,
     released_at: now,
     wards,
-    checksum: none,
+    checksum: "",  // It covers the printed text, so it's filled in afterward.
   }
 
-  fields = json.pretty(json.encode(evidence))
-  write_file(folder, evidence_file, sealed("{fields.trim_suffix("\n}")},\n"))
+  write_file(folder, evidence_file, with_checksum(json.pretty(json.encode(evidence))))
 }
 
 fn write_file(folder: io.Folder, name: Str, text: Str) {
@@ -100,7 +105,7 @@ pub fn load(folder: io.Folder, number: Size) -> Release {
     if not is_listed and name != evidence_file { fail damage(number, "{name} has no evidence") }
   }
 
-  if evidence.checksum is not none and not is_sealed(saved) {
+  if evidence.checksum is not none and not matches_checksum(saved) {
     fail damage(number, "{evidence_file} was altered")
   }
 

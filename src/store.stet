@@ -44,7 +44,7 @@ pub fn open_to_edit(path: Path) -> Writer {
   // umask, so each file and folder is also made with a mode that lets nobody else write it.
   _ = ProcessControl.umask(0o022)
   (lock, turn) = turns.unless_overtaken(() => {
-    lock = wait_for_turn(io.Folder.open_to_edit(path), store.owner)
+    lock = take_lock(io.Folder.open_to_edit(path), store.owner)
     turn = turns.begin(path)
     publishing.finish(store.folder, turn)
     (lock, turn)
@@ -55,7 +55,7 @@ pub fn open_to_edit(path: Path) -> Writer {
 
 // Whoever can open a file can lock it, and may still have it open after a chmod. So a lock that has
 // been left open to others is refused, and never waited for.
-fn wait_for_turn(folder: io.Folder, owner: Int) -> io.File {
+fn take_lock(folder: io.Folder, owner: Int) -> io.File {
   file = folder.open_to_write(lock_file, mode: 0o600, durable: false)
   if is_open_to_others(file_details.metadata_of(file), others_may_open, owner) {
     fail problems.refused("other accounts may open the store's {lock_file} file, so remove it")
