@@ -10,8 +10,7 @@ entries = b"".join(struct.pack("<HHi", tag, 7, -1) for tag in (0x01, 0x04, 0x20)
 os.setxattr("store", "system.posix_acl_default", struct.pack("<I", 2) + entries)
 END
 then
-  echo "python3 is missing, or this disk has no ACLs" > "$SKIP_FILE"
-  exit 0
+  skip "python3 is missing, or this disk has no ACLs"
 fi
 
 as ann set shared zorvex mg/h 1 2 8 10

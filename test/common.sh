@@ -3,12 +3,21 @@
 export PUMP_LIMITS_STORE=store
 mkdir -m 755 store
 
+# Ends a script that can't run on this machine, and says why.
+skip() {
+  echo "$1" > "$SKIP_FILE"
+  exit 0
+}
+
+uid_of() {
+  case $1 in ann) echo 61001 ;; bob) echo 61002 ;; cy) echo 61003 ;; eve) echo 61005 ;; esac
+}
+
 # Runs the program as sudo would for this person.
 as() {
   person=$1
   shift
-  case $person in ann) uid=61001 ;; bob) uid=61002 ;; cy) uid=61003 ;; esac
-  SUDO_UID=$uid SUDO_USER=$person "$PROGRAM" "$@"
+  SUDO_UID=$(uid_of "$person") SUDO_USER=$person "$PROGRAM" "$@"
 }
 
 approve_by_two() {

@@ -4,8 +4,7 @@ set -eu
 . "$(dirname "$0")/common.sh"
 
 if ! strace -o /dev/null python3 -c '' 2> /dev/null; then
-  echo "python3 or strace is missing, or can't trace here" > "$SKIP_FILE"
-  exit 0
+  skip "python3 or strace is missing, or can't trace here"
 fi
 
 # Runs a command under every flock and record lock that an account with no rights could take.
@@ -19,13 +18,13 @@ for path in paths:
         fcntl.lockf(file, fcntl.LOCK_SH)
 sys.exit(subprocess.call(sys.argv[1:], timeout=20))
 END
-locked() { SUDO_UID=61001 SUDO_USER=ann python3 locked.py "$PROGRAM" "$@"; }
+locked() { SUDO_UID=$(uid_of ann) SUDO_USER=ann python3 locked.py "$PROGRAM" "$@"; }
 
 as ann set shared zorvex mg/h 1 2 8 10
 as ann add-ward icu
 approve_by_two icu
 as ann release
-SUDO_UID=61001 SUDO_USER=ann strace -o trace -e inject=/^rename:signal=KILL "$PROGRAM" add-ward er || true
+SUDO_UID=$(uid_of ann) SUDO_USER=ann strace -o trace -e inject=/^rename:signal=KILL "$PROGRAM" add-ward er || true
 grep -q 'killed by SIGKILL' trace
 
 locked set shared zorvex mg/h 1 2 3 4
