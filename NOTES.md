@@ -24,11 +24,9 @@
 12. An account that can only read the store can't delay anyone's command.
 
 ## Other rules
-- A person is a Linux account, as reported by sudo, and the store belongs to a service account.
-  Anyone whom sudo lets in may edit, approve and release. Root and the service account are trusted,
-  since they can write the store's files directly.
-- Every account may read the store, so that reviews need no sudo.
-- All of these are a table's editors, so a pharmacy needs two people who stay out of each change:
+
+### Editors
+- All of these are a change's editors, so a pharmacy needs two people who stay out of each change:
   - everyone whose edit changed the ward's table since it last matched the live one
   - for each drug that differs from the live table, whoever last set or unset the ward's entry for
     it, or the shared entry that the ward inherits, since that table was drafted. For a ward with no
@@ -48,77 +46,69 @@
 - An edit that leaves a table as it is, but would make one of its approvers an editor, is refused
   until the change is released or altered. That happens when an override with the shared values is
   set or unset.
+- An edit that takes a ward back to its live table ends the change, and clears its editors.
+- An editor is shown once, and the evidence lists each account that they edited with.
+- Entries from a version that didn't number them count as older than every release, and nobody is
+  recorded as having unset one then.
+
+### Entries and wards
 - An override replaces the whole entry, so that a shared change of unit can never be mixed with a
-  ward's old numbers.
-- One person may keep a shared change from reaching a ward, by an override with the ward's live
-  values. That needs no approval while the table is unchanged.
+  ward's old numbers. A ward can't opt out of a shared drug.
+- Writing the values that an entry already has voids nothing, and doesn't change its author.
+- `import` adds and replaces entries, and removes none. One bad or repeated row refuses the file.
+- A limit is zero or more, with at most 6 decimal places, and is never rounded. `.5`, `5.` and `1e3`
+  are refused. A warning limit may equal a hard limit. Units are compared as they're written, and
+  never converted.
+- Names of drugs and wards are lower-case letters, digits and hyphens, and begin with a letter. No
+  ward is called `shared`, and a ward's name has at most 251 bytes, to fit in a file's name.
+- `copy-ward` copies even an override with the shared values, but not one that FROM has unset. No
+  later edit of either ward reaches the other.
+- A copy is refused with exit 1 if FROM doesn't exist, or else if NEW does. A name that `add-ward`
+  wouldn't take is exit 2 in either place.
+
+### Kept-out lines
+- One person may keep a shared change from reaching a ward, by an override with the ward's live values.
 - A ward *keeps out* a shared change to a drug when all of these hold:
   - it has its own entry for the drug
   - the shared entry was set or unset since the ward's live table was drafted, or at any time if the
     ward has no live table. Rewriting the same values doesn't count
   - the shared entry is now unset, or the ward's has another unit, a lower minimum or a higher
     maximum, hard or warning
-- Each change that's kept out gets a line that names the author of the ward's entry. `status` and
-  `release` end with those that remain, by ward and then drug. `review` has its ward's just before
-  "To approve:", or after "same as live". A line that appears while the table stays the same voids
-  nothing and blocks nothing, and releasing that table doesn't clear it.
-- `review-all` covers the named wards, even those that are ready to release, or else every ward that
-  still needs an approval. It prints their `status` lines, which of them have no live table, the
-  blocks, what's kept out and the command that approves them. What's kept out is listed for the named
-  wards, or else for all wards, even after "Nothing to review." Wards are always in order of name.
+- `status` and `release` end with the lines that remain, by ward and then drug. `review` has its
+  ward's just before "To approve:", or after "same as live". `review-all` has those of the named
+  wards, or else of all wards, even after "Nothing to review."
+- A line that appears while the table stays the same voids nothing and blocks nothing, and releasing
+  that table doesn't clear it.
+
+### Reviews and approvals
+- A voided approval stays void, even if the table is changed back.
+- An approval can't be withdrawn, except by an edit of the table. A third person may add theirs.
+- `review-all` covers a named ward even if it's ready to release. It prints the wards' `status` lines,
+  which of them have no live table, the blocks, what's kept out and the command that approves them.
+  Wards are always in order of name.
 - A block is one difference from the live table. Wards share it just when the drug, the live values,
-  the proposed values and `own` or `shared` all agree. A removal is neither `own` nor `shared`. A
-  changed entry is `wider` if it has another unit, a lower minimum or a higher maximum than the live
-  one, hard or warning. Blocks are sorted by drug, and then by first ward.
+  the proposed values and `own` or `shared` all agree. A removal is neither `own` nor `shared`.
+  Blocks are sorted by drug, and then by first ward.
 - The code of several wards is the SHA-256, in lower-case hex, of their own codes in order of ward,
   each followed by a newline. So it outlasts whatever leaves those alone: other people's approvals,
   edits of other wards, and an override with the shared values, which only swaps `own` and `shared`.
 - `approve-all` approves nothing unless its code is that of just the named wards' present changes,
-  even if the ward that's been edited would be skipped. Otherwise it gives an ordinary approval to
-  each ward where `approve` would, and skips those that the caller has edited or already approved.
-  If it would skip them all, it's refused, with the reason for each.
-- Both refuse a named ward that doesn't exist or has no change, with exit 1. As in `review`, `shared`
-  counts as a ward that doesn't exist. A repeated or malformed name is exit 2, and so is
-  `approve-all` with no ward.
-- `copy-ward FROM NEW` is one edit, which adds NEW with each entry that `show FROM --overrides`
-  prints, even one with the shared values. An override that FROM has unset isn't copied. The copies
-  count as set by the caller. NEW has no live table and no approvals, and no later edit of either
-  ward reaches the other.
-- A copy is refused with exit 1 if FROM doesn't exist, or else if NEW does. A name that `add-ward`
-  wouldn't take is exit 2 in either place.
-- Earlier versions recorded only the last edit of each entry, so those before it make no editors.
-- Going back to an earlier version isn't supported once this one has saved the draft or released.
-- A warning limit may equal a hard limit.
-- A ward that has been released can't be removed.
-- A voided approval stays void, even if the table is changed back.
-- An edit that takes a ward back to its live table ends the change, and clears its editors.
-- Writing the values that an entry already has voids nothing, and doesn't change its author.
-- Entries from a version that didn't number them count as older than every release, and nobody is
-  recorded as having unset one then.
-- An approval can't be withdrawn, except by an edit of the table. A third person may add theirs.
-- A ward has no live table until its first one is approved. It can't opt out of a shared drug.
-- `import` adds and replaces entries, and removes none. One bad or repeated row refuses the file.
-- Names of drugs and wards are lower-case letters, digits and hyphens, and begin with a letter. No
-  ward is called `shared`, and a ward's name has at most 251 bytes, to fit in a file's name.
-- A limit is zero or more, with at most 6 decimal places, and is never rounded. `.5`, `5.` and `1e3`
-  are refused. Units are compared as they're written, and never converted.
-- Two accounts with the same user ID or the same name are the same person. An editor is shown once,
-  and the evidence lists each account that they edited with.
-- Root and the store's owner can't edit, approve or release.
-- Anyone else may release, even an editor. With nothing approved, `release` succeeds and does nothing.
-- Old releases are kept. Going back to an old table is an edit, which needs approval like any other,
-  and a `live` link that was moved back by hand counts as damage. The exception is straight after a
-  release that was killed once it was live: until the next edit, approval or release, moving `live`
-  back makes that one count as unfinished.
-- Once a release's evidence.json has a checksum, any change to its bytes is damage, even to its spacing.
+  even if the ward that's been edited would be skipped. Its approvals are ordinary ones. If it would
+  skip every ward, it's refused, with the reason for each.
+- `review-all` and `approve-all` refuse a named ward that doesn't exist or has no change, with exit 1.
+  As in `review`, `shared` counts as a ward that doesn't exist. A repeated or malformed name is exit 2,
+  and so is `approve-all` with no ward.
+
+### Releases and the store
+- Anyone whom sudo lets in may edit, approve and release, except root and the store's owner. An editor
+  may release. With nothing approved, `release` succeeds and does nothing.
+- Old releases are kept. Going back to an old table is an edit, which needs approval like any other.
+  A `live` link that was moved back by hand is damage, except as README.md's limits say.
 - A damaged store is never repaired or overwritten. Commands refuse it until it's restored.
 - A store is refused if anyone but its owner and root may write its folder, the draft, `releases` or
   the live release. The message names the first such path. Older releases aren't checked.
-- Edits, approvals and releases take turns, with no time limit. `show`, `status`, `review`,
-  `review-all` and `verify` wait for nobody. Each answers from one state that the store had while it
-  ran, and never reports damage just because an edit or a release is under way.
-- The first edit, approval or release makes the store's `lock` file, which only its owner can open.
-  If it's later opened to other accounts, those commands are refused until it's removed.
+- `show`, `status`, `review`, `review-all` and `verify` wait for nobody, and never report damage just
+  because an edit or a release is under way.
 - If `lock` is removed while commands run, one that starts writing overtakes any that's under way.
-  That one has either been carried out, or changes nothing, exits with 1 and says to run it again.
-  Two that start together may both do so.
+  That one has either been carried out, or changes nothing and exits with 1. Two that start together
+  may both do so.
