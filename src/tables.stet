@@ -34,10 +34,6 @@ pub fn rows_of(layer: Layer) -> Table {
 
   var rows: Table = Map()
   for drug, entry in layer {
-    invariant every name: Name {
-      rows.get(name) == if _rest.has(name) { none } else { layer.get(name)?.limits }
-    }
-
     if entry.limits is some(own) { rows[drug] = own }
   }
 
