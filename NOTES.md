@@ -23,6 +23,8 @@
     removed.
 12. An account that can only read the store can't delay anyone's command.
 
+README.md's limits say how rules 1 and 7 apply to a change that was waiting at an upgrade.
+
 ## Other rules
 
 ### Editors

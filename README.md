@@ -117,15 +117,15 @@ the standard library. None shows that a command finishes.
 - A ward's table is the shared entries, with its overrides in their place.
 - Every released table has approvals of its exact contents, for that ward, from two different user IDs.
   Neither belongs to one of its recorded editors.
-- An approval is accepted just when it quotes the current code, and its giver has neither the user ID
-  nor the name of an editor or an earlier approver. `approve-all` applies the same rule to each ward.
+- An approval is accepted just when it quotes the current code, and comes from someone with neither the
+  user ID nor the name of an editor or an earlier approver. `approve-all` does the same for each ward.
 - An edit writes just what was asked, or nothing. It voids the approvals of every ward whose table it
   changes, and of no other. A copied ward starts with the same table as its original.
 - Whoever changes a ward's table is an editor of its change, and so is everyone whom the ward's kept-out
   lines then name. Editors stay until the change ends, and a copy takes its original's editors.
-- If a ward differs from its live table because of an entry that you were the last to edit, since that
-  table was drafted, then your user ID is among its editors' after any edit. For a ward's first table,
-  this covers only its own entries.
+- Suppose that you were the last to edit an entry, after a ward's live table was drafted. If that entry
+  makes the ward's table differ from the live one, then after any edit you're an editor of its change,
+  at least by user ID. For a ward's first table, this covers only its own entries.
 - A review compares the very tables that its code stands for. It finds every difference, with the exact
   values, and every shared change that those wards keep out.
 - No edit clears a kept-out line while the override still allows more. A release clears one only by

@@ -55,7 +55,7 @@ spec fn names_recent_user_ids(change: Change?, entries: Layers, ward: Name, live
 }
 
 // Whether a ward's change, if it has one, names the very accounts whose entries are behind it after
-// an edit.
+// an edit. One that the edit left alone gains nobody, so it may have only its recent authors' IDs.
 spec fn names_authors(
   change: Change?,
   was: Layers,
@@ -264,8 +264,7 @@ fn Draft.kept_change(self, edited: Layers, ward: Name, live: Release) -> Change?
   change
 }
 
-// Returns the change that puts up a ward's new `rows` for approval, or none if they're live
-// already.
+// Returns the change that puts up a ward's new `rows` for approval, or none if they're live.
 fn Draft.new_change(
   self,
   action: Edit,
